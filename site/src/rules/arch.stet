@@ -46,3 +46,7 @@ pub fn Arch.area_above(self, y: Int) -> Int {
 
   area
 }
+
+pub fn Arch.is_solid_at(self, point: Point) -> Bool {
+  @spans(point.x) and @top_at(point.x) <= point.y < @ceiling_at(point.x)
+}

@@ -1,0 +1,57 @@
+// How one loose unit of air moves in one tick. Nothing here changes a count.
+import ./pocket { Pocket }
+import ./space { Point, Side, sea_width, surface_y }
+
+const rising_speed = 4
+const sliding_speed = 4
+
+// How far past a lip a bubble goes before it rises again.
+pub const lip_clearance = 12
+
+pub type Motion = rising | sliding(pocket: Int) | spilling(past: Point)
+
+pub data Bubble { at: Point, motion: Motion }
+
+pub type Move = goes_on(Bubble) | enters(pocket: Int) | surfaces
+
+pub fn Bubble.next_move(self, pockets: [Pocket]) -> Move {
+  match @motion {
+    :rising => rise(@at, pockets)
+    :sliding(index) => slide(@at, pockets[index], index)
+    :spilling(past) => :goes_on(spill(@at, past))
+  }
+}
+
+// A bubble that sets out from `from` to leave a pocket by one of its lips.
+pub fn leaving(pocket: Pocket, side: Side, from: Point) -> Bubble {
+  lip = pocket.arch.lip(side)
+  past = Point { x: lip.x + side.direction * lip_clearance, y: lip.y }
+  Bubble { at: from, motion: :spilling(past) }
+}
+
+fn rise(from: Point, pockets: [Pocket]) -> Move {
+  to = Point { ..from, y: from.y - rising_speed }
+  for index, pocket in pockets {
+    if not pocket.arch.spans(to.x) or to.y < pocket.arch.top_at(to.x) { continue }
+    if to.y <= pocket.underside_at(to.x) { return :goes_on(sliding_at(to.x, pocket, index)) }
+  }
+
+  if to.y <= surface_y { :surfaces } else { :goes_on(Bubble { at: to, motion: :rising }) }
+}
+
+// A bubble climbs the ceiling until it meets the pocket's air, or else the crown.
+fn slide(from: Point, pocket: Pocket, index: Int) -> Move {
+  if pocket.arch.ceiling_at(from.x) <= pocket.waterline { return :enters(index) }
+  :goes_on(sliding_at(approach(from.x, pocket.arch.crown.x), pocket, index))
+}
+
+fn sliding_at(x: Int, pocket: Pocket, index: Int) -> Bubble {
+  Bubble { at: Point { x, y: pocket.underside_at(x) }, motion: :sliding(index) }
+}
+
+fn spill(from: Point, past: Point) -> Bubble {
+  at = Point { x: approach(from.x, past.x), y: approach(from.y, past.y) }
+  Bubble { at, motion: if at == past { :rising } else { :spilling(past) } }
+}
+
+fn approach(from: Int, to: Int) -> Int { from + (to - from).clamp(-sliding_speed, sliding_speed) }
