@@ -47,6 +47,10 @@ pub fn Arch.area_above(self, y: Int) -> Int {
   area
 }
 
-pub fn Arch.is_solid_at(self, point: Point) -> Bool {
-  @spans(point.x) and @top_at(point.x) <= point.y < @ceiling_at(point.x)
+// Whether the point is in the arch's body, or no more than `margin` to the side of it, above it or
+// below it.
+pub fn Arch.is_within(self, margin: Int, point: Point) -> Bool {
+  if point.x < @left.x - margin or point.x > @right.x + margin { return false }
+  x = point.x.clamp(@left.x, @right.x)
+  @top_at(x) - margin <= point.y < @ceiling_at(x) + margin
 }

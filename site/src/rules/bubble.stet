@@ -4,11 +4,17 @@ import ./space { Point, Side, sea_width, surface_y }
 
 const rising_speed = 4
 const sliding_speed = 4
+const ticks_in_flight = 24
 
 // How far past a lip a bubble goes before it rises again.
 pub const lip_clearance = 12
 
-pub type Motion = rising | sliding(pocket: Int) | spilling(past: Point)
+// A thrown bubble whose `age` is below zero is still waiting its turn to leave the dolphin.
+pub type Motion =
+  | thrown(from: Point, to: Point, age: Int)
+  | rising
+  | sliding(pocket: Int)
+  | spilling(past: Point)
 
 pub data Bubble { at: Point, motion: Motion }
 
@@ -16,6 +22,7 @@ pub type Move = goes_on(Bubble) | enters(pocket: Int) | surfaces
 
 pub fn Bubble.next_move(self, pockets: [Pocket]) -> Move {
   match @motion {
+    :thrown(from, to, age) => :goes_on(fly(from, to, age + 1))
     :rising => rise(@at, pockets)
     :sliding(index) => slide(@at, pockets[index], index)
     :spilling(past) => :goes_on(spill(@at, past))
@@ -27,6 +34,14 @@ pub fn leaving(pocket: Pocket, side: Side, from: Point) -> Bubble {
   lip = pocket.arch.lip(side)
   past = Point { x: lip.x + side.direction * lip_clearance, y: lip.y }
   Bubble { at: from, motion: :spilling(past) }
+}
+
+// The water slows a thrown bubble to a stop.
+fn fly(from: Point, to: Point, age: Int) -> Bubble {
+  if age >= ticks_in_flight { return Bubble { at: to, motion: :rising } }
+  ticks_left = ticks_in_flight - max(age, 0)
+  at = to.toward(from, ticks_left * ticks_left, ticks_in_flight * ticks_in_flight)
+  Bubble { at, motion: :thrown(from, to, age) }
 }
 
 fn rise(from: Point, pockets: [Pocket]) -> Move {

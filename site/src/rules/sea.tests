@@ -44,7 +44,7 @@ test "a bubble slides up a slope to the pocket beyond it, and never through the 
   var sea = Sea([Pocket(slope), Pocket(bowl(380, 300))])
   release_at(edit sea, 105, 1)
   while not sea.is_still() {
-    expect not slope.is_solid_at(sea.bubbles[0].at)
+    expect not slope.is_within(0, sea.bubbles[0].at)
     _ = sea.tick()
   }
 

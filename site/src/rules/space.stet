@@ -17,3 +17,12 @@ pub table Side | direction: Int {
 pub fn Side.opposite(self) -> Side {
   if self == :left { :right } else { :left }
 }
+
+pub fn Point.distance_to(self, other: Point) -> Int {
+  ((other.x - @x).pow(2) + (other.y - @y).pow(2)).isqrt()
+}
+
+// The point that's `part` of `whole` of the way to `other`.
+pub fn Point.toward(self, other: Point, part: Int, whole: Int) -> Point {
+  Point { x: @x + (other.x - @x) * part / whole, y: @y + (other.y - @y) * part / whole }
+}
