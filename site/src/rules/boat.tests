@@ -1,0 +1,15 @@
+fn verdict(bow: Int, stern: Int) -> Verdict {
+  judge(Ends { bow, stern }, Ends { bow: 4, stern: 9 })
+}
+
+test "air has to outweigh the load, and not just equal it" {
+  expect verdict(0, 0) == :too_heavy(14)
+  expect verdict(4, 9) == :too_heavy(1)
+  expect verdict(5, 9) == :lifts
+}
+
+test "evenness is measured by the air that each end has to spare" {
+  expect verdict(6, 9) == :lifts and verdict(4, 11) == :lifts
+  expect verdict(7, 9) == :stern_down and verdict(4, 12) == :bow_down
+  expect verdict(9, 9) == :stern_down
+}

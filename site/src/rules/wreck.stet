@@ -1,0 +1,39 @@
+// A wreck is one puzzle: an upturned boat, the reef around it and a place for the dolphin.
+import ./arch { Arch }
+import ./boat { Ends }
+import ./pocket { Pocket }
+import ./space { Point, Side }
+
+pub const hold_width = 150
+pub const hold_depth = 62
+
+// The y of every boat's rail.
+pub const rail_y = 270
+
+// The stump of the mast hangs below the rail, so a full hold spills outward.
+const mast_stump = 10
+
+pub data Wreck {
+  name: Text,
+  tip: Text,
+  // The x of the mast. The bow is to its left, and the stern to its right.
+  mast_x: Int,
+  load: Ends,
+  dolphin: Point,
+  reef: List<Pocket>,
+}
+
+// The bow's hold comes first, then the stern's, and then the reef.
+pub fn Wreck.pockets(self) -> List<Pocket> {
+  claim result.size >= 2
+
+  [Pocket(hold(@mast_x, :left)), Pocket(hold(@mast_x, :right))] + @reef
+}
+
+fn hold(mast_x: Int, side: Side) -> Arch {
+  inner = Point { x: mast_x, y: rail_y + mast_stump }
+  outer = Point { x: mast_x + side.direction * hold_width, y: rail_y }
+  crown = Point { x: mast_x + side.direction * hold_width * 2 / 5, y: rail_y - hold_depth }
+  (left, right) = if side == :left { (outer, inner) } else { (inner, outer) }
+  Arch { left, crown, right, squareness: 4 }
+}
