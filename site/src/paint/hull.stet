@@ -1,0 +1,44 @@
+// The boat. Its outlines are measured from the foot of its mast, with the boat upside down.
+import browser
+import ../rules/arch { Arch }
+import ./air { trace_ceiling }
+import ./brush { Pen, fade, fill_shape, stroke_shape, stroke_with }
+
+const hull = "M-178 12C-170-50-142-86-84-86H112C150-86 162-52 166 6L150 0H-150Z"
+const planks = "M-180-18H170M-180-36H170M-180-54H170"
+const keel = "M-128-78C-112-92-96-94-80-94H138L132-80Z"
+const rudder = "M146-96H176C184-80 180-58 164-44L152-70Z"
+const rail = "M-180 13L-150 0M150 0L168 7"
+const mast_stump = "M-5-60H5V8L2 15L-1 9L-5 13Z"
+
+pub fn paint_hull(pen: Pen) {
+  fill_shape(pen, rudder, "#7a4526")
+  fill_shape(pen, keel, "#5e2a24")
+  pen.save()
+  pen.clip(Path2D(hull), :nonzero)
+  pen.fill_style = fade(pen, -86.0, 12.0, ["#d9954f", "#a9622f"])
+  pen.fill_rect(-180, -90, 360, 110)
+  fill_shape(pen, "M-180-90H180V-68H-180Z", "#c8483a")
+  stroke_shape(pen, "M-180-68H180", "#fbf0d8", 4.0)
+  stroke_shape(pen, planks, "rgb(70 35 15 / 0.45)", 1.5)
+  pen.restore()
+  stroke_shape(pen, rail, "#fbf0d8", 5.0)
+}
+
+// The hull is cut away to show each hold. This one is painted in the sea's own coordinates.
+pub fn paint_hold(pen: Pen, arch: Arch) {
+  pen.begin_path()
+  trace_ceiling(pen, arch)
+  stroke_with(pen, "#5b3119", 6.0)
+  pen.fill_style = fade(pen, F64(arch.crown.y), F64(arch.crown.y) + 72.0, ["#143f58", "#17759a"])
+  pen.fill()
+  pen.begin_path()
+  for x in arch.left.x + 25..arch.right.x by 25 {
+    pen.move_to(x, arch.ceiling_at(x) + 2)
+    pen.line_to(x, min(arch.left.y, arch.right.y) - 2)
+  }
+
+  stroke_with(pen, "rgb(10 35 55 / 0.28)", 4.0)
+}
+
+pub fn paint_mast_stump(pen: Pen) { fill_shape(pen, mast_stump, "#6d3d1f") }
