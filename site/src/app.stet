@@ -1,25 +1,18 @@
-import browser
-import ./paint/picture { paint_picture }
-import ./rules/dive { Dive }
-import ./rules/wrecks { wrecks }
-
-fn animate(canvas: HTMLCanvasElement) {
-  pen = canvas.get_context("2d") else return
-  dive = Dive(wrecks[0])
-  loop {
-    now = await Window.next_frame()
-    paint_picture(pen, wrecks[0], dive, now / 1000.0)
-  }
-}
+// A puzzle in which a dolphin raises sunken boats with puffs of air.
+import ./game
+import ./panel { AirCount, BoatGauges, Controls }
+import ./stage { Stage }
 
 view Page() {
-  <main>
-    <canvas
-      width="900"
-      height="760"
-      role="img"
-      aria-label="The sea"
-      on.mount={await animate(element)}
-    ></canvas>
+  <main class="dark">
+    <header>
+      <h1>"Air for the Wreck"</h1>
+      <h2>{game.wreck.name}</h2>
+      <p class="tip">{game.wreck.tip}</p>
+    </header>
+    <div class="stage"><Stage/></div>
+    <Controls/>
+    <BoatGauges/>
+    <AirCount/>
   </main>
 }

@@ -1,10 +1,39 @@
-import test_tabs { css, open_tab, wait }
+import test_tabs { css, wait }
+import ./helpers { counts, holds, open_game, puff, shows_air }
 
 with test_tabs
 
-test "the ledge's air is drawn where the rules have it" {
-  tab = open_tab("/")
-  wait(100ms)
-  expect tab.color_at(css("canvas"), 580.0, 444.0).r > 170
-  expect tab.color_at(css("canvas"), 580.0, 462.0).r < 90
+test "the figures follow each puff" {
+  tab = open_game()
+  expect counts(tab) == ["0", "1", "0"]
+  expect tab.is_visible("5 breaths left")
+    and tab.is_visible("She needs at least 12 more units of air.")
+
+  // The ledge's hollow is 134 wide and 30 deep, which is room for 6 units. It starts with 1, so 4
+  // of these spill into the stern.
+  puff(tab, 580, 580, 9)
+  expect counts(tab) == ["0", "10", "0"]
+  expect tab.texts(css(".gauge p")) == ["0 air, load 6", "4 air, load 5"]
+
+  puff(tab, 250, 580, 2)
+  expect counts(tab) == ["0", "10", "2"] and holds(tab) == ["0", "4"]
+  expect tab.texts(css(".breaths .spent")) == ["9", "2"] and tab.is_visible("3 breaths left")
+  expect tab.is_visible("She needs at least 8 more units of air.")
+}
+
+test "the page says which end is dragging" {
+  tab = open_game()
+  puff(tab, 370, 580, 10)
+  puff(tab, 480, 580, 3)
+  expect tab.is_visible("That's enough air, but her stern is dragging.")
+  puff(tab, 480, 580, 4)
+  expect holds(tab) == ["10", "7"] and tab.is_visible("She floats!")
+}
+
+test "pooled air is drawn as deep as the rules have it" {
+  tab = open_game()
+  expect shows_air(tab, 580, 444) and not shows_air(tab, 580, 464)
+  puff(tab, 580, 580, 6)
+  wait(1s)
+  expect shows_air(tab, 580, 464) and not shows_air(tab, 580, 477)
 }

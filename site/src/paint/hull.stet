@@ -4,11 +4,11 @@ import ../rules/arch { Arch }
 import ./air { trace_ceiling }
 import ./brush { Pen, fade, fill_shape, stroke_shape, stroke_with }
 
-const hull = "M-178 12C-170-50-142-86-84-86H112C150-86 162-52 166 6L150 0H-150Z"
+const hull = "M-182-3C-166-54-138-86-84-86H122C152-86 161-56 164-2L150 0H-150Z"
 const planks = "M-180-18H170M-180-36H170M-180-54H170"
 const keel = "M-128-78C-112-92-96-94-80-94H138L132-80Z"
-const rudder = "M146-96H176C184-80 180-58 164-44L152-70Z"
-const rail = "M-180 13L-150 0M150 0L168 7"
+const rudder = "M140-95H172C181-80 177-58 160-44L146-70Z"
+const rail = "M-185-3L-151-2M151-2L166-2"
 const mast_stump = "M-5-60H5V8L2 15L-1 9L-5 13Z"
 
 pub fn paint_hull(pen: Pen) {

@@ -2,6 +2,8 @@
 import browser
 import ../rules/dive { Dive }
 import ../rules/wreck { Wreck, rail_y }
+import ../rules/puff { Puff }
+import ./aim { paint_aim }
 import ./air { paint_bubbles, paint_pool }
 import ./brush { Pen, at }
 import ./dolphin { paint_dolphin }
@@ -9,7 +11,10 @@ import ./hull { paint_hold, paint_hull, paint_mast_stump }
 import ./rock { paint_ledge }
 import ./water { paint_seabed, paint_sky, paint_water }
 
-pub fn paint_picture(pen: Pen, wreck: Wreck, dive: Dive, seconds: F64) {
+pub data Scene { wreck: read Wreck, dive: read Dive, puff: Puff }
+
+pub fn paint_picture(pen: Pen, scene: Scene, seconds: F64) {
+  (wreck, dive) = (scene.wreck, scene.dive)
   pen.line_cap = :round
   pen.line_join = :round
   paint_sky(pen)
@@ -24,4 +29,5 @@ pub fn paint_picture(pen: Pen, wreck: Wreck, dive: Dive, seconds: F64) {
   at(pen, F64(wreck.mast_x), F64(rail_y), () => paint_mast_stump(pen))
   at(pen, F64(dive.dolphin.x), F64(dive.dolphin.y), () => paint_dolphin(pen, seconds))
   paint_bubbles(pen, dive.sea.bubbles)
+  if dive.phase() == :aiming { paint_aim(pen, dive, scene.puff, seconds) }
 }

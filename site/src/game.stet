@@ -1,0 +1,57 @@
+// The game that's being played, and all that can change it.
+import ./rules/dive { Dive }
+import ./rules/puff { Puff, PuffSize, in_open_water, largest_puff }
+import ./rules/sea { Event }
+import ./rules/space { Point }
+import ./rules/wreck { Wreck }
+import ./rules/wrecks { wrecks }
+
+const ticks_a_second = 60.0
+
+pub live wreck = wrecks[0]
+pub var dive = Dive(wrecks[0])
+pub live phase = @dive.phase()
+
+pub var size: PuffSize = 6
+var aim = first_aim(wrecks[0])
+
+// A mouse only borrows the aim, so that it isn't dragged along on the way to a button.
+var hover: Point? = none
+
+pub live puff = Puff { aim: @hover else @aim, size: @size }
+
+// The part of a tick that the last frame had left over.
+var spare_ticks = 0.0
+
+fn first_aim(wreck: Wreck) -> Point {
+  sideways = if wreck.dolphin.x < wreck.mast_x { 110 } else { -110 }
+  Point { x: wreck.dolphin.x + sideways, y: wreck.dolphin.y - 70 }
+}
+
+pub fn aim_at(point: Point) {
+  @aim = in_open_water(point)
+  @hover = none
+}
+
+pub fn hover_at(point: Point?) { @hover = point }
+
+pub fn nudge_aim(dx: Int, dy: Int) { aim_at(Point { x: @puff.aim.x + dx, y: @puff.aim.y + dy }) }
+
+pub fn choose_size(units: Int) { @size = units.clamp(1, largest_puff) }
+
+pub fn blow() {
+  if @dive.blow(@puff) { @aim = in_open_water(@puff.aim) }
+}
+
+// The rules run at one rate on every screen.
+pub fn advance(seconds: F64) -> List<Event> {
+  var events = List<Event>()
+  if @phase != :bubbling { return events }
+  @spare_ticks += seconds * ticks_a_second
+  while @spare_ticks >= 1.0 {
+    @spare_ticks -= 1.0
+    events.append(@dive.tick())
+  }
+
+  events
+}

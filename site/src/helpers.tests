@@ -1,0 +1,51 @@
+// Steps that the page tests share. Places are given in the sea's own units.
+import test_tabs { BrowserTab, TestColor, becomes_true, css, open_tab, wait }
+
+pub fn sea() -> Text { css("canvas") }
+
+pub fn open_game() -> BrowserTab {
+  tab = open_tab("/")
+  tab.set_frame_rate(4)
+  wait(600ms)
+  tab
+}
+
+pub fn on_screen(tab: BrowserTab, units: Int) -> F64 {
+  F64(units) * tab.bounding_box(sea()).width / 900.0
+}
+
+pub fn point(tab: BrowserTab, x: Int, y: Int) {
+  tab.point_at(sea(), on_screen(tab, x), on_screen(tab, y))
+}
+
+pub fn click_sea(tab: BrowserTab, x: Int, y: Int) {
+  point(tab, x, y)
+  tab.pointer_down()
+  tab.pointer_up()
+}
+
+pub fn settle(tab: BrowserTab) {
+  expect becomes_true(30s, () => not tab.is_visible("The air is on its way…"))
+}
+
+pub fn puff(tab: BrowserTab, x: Int, y: Int, size: Int) {
+  tab.type("Puff size", "{size}")
+  click_sea(tab, x, y)
+  settle(tab)
+}
+
+// The air that's rising, trapped and lost.
+pub fn counts(tab: BrowserTab) -> List<Text> { tab.texts(css(".count dd")) }
+
+// The air in the bow and in the stern.
+pub fn holds(tab: BrowserTab) -> List<Text> { tab.texts(css(".gauge b")) }
+
+pub fn color(tab: BrowserTab, x: Int, y: Int) -> TestColor {
+  tab.color_at(sea(), on_screen(tab, x), on_screen(tab, y))
+}
+
+// Pooled air is nearly white.
+pub fn shows_air(tab: BrowserTab, x: Int, y: Int) -> Bool {
+  seen = color(tab, x, y)
+  seen.r > 170 and seen.b > 235
+}

@@ -1,0 +1,54 @@
+// Shows where the next puff will go, as far as the first thing that it will meet.
+import browser
+import ../rules/dive { Dive }
+import ../rules/puff { Puff, reach }
+import ../rules/space { Point, sea_width, seabed_y, surface_y }
+import ./brush { Pen, disc, ring, stroke_with }
+
+pub fn paint_aim(pen: Pen, dive: Dive, puff: Puff, seconds: F64) {
+  landings = puff.landings(dive.dolphin, dive.sea.pockets)
+  middle = landings[landings.size / 2]
+  pen.save()
+  pen.begin_path()
+  pen.rect(0, surface_y, sea_width, seabed_y - surface_y)
+  pen.clip()
+  pen.set_line_dash([2.0, 9.0])
+  ring(
+    pen,
+    F64(dive.dolphin.x),
+    F64(dive.dolphin.y),
+    F64(reach(puff.size)),
+    "rgb(255 224 138 / 0.4)",
+    2.0,
+  )
+
+  pen.line_dash_offset = -seconds * 22.0
+  pen.begin_path()
+  pen.move_to(dive.dolphin.x, dive.dolphin.y)
+  pen.line_to(middle.x, middle.y)
+  stroke_with(pen, "#ffe08a", 3.0)
+
+  pen.begin_path()
+  for landing in landings {
+    pen.move_to(landing.x, landing.y)
+    pen.line_to(landing.x, first_stop(dive, landing))
+  }
+
+  stroke_with(pen, "rgb(225 250 255 / 0.45)", 1.6)
+  pen.restore()
+
+  for landing in landings { disc(pen, F64(landing.x), F64(landing.y), 3.0, "#ffe08a") }
+  ring(pen, F64(puff.aim.x), F64(puff.aim.y), 11.0, "rgb(255 224 138 / 0.8)", 2.0)
+}
+
+// The y at which air that rises from here first meets something.
+fn first_stop(dive: Dive, from: Point) -> Int {
+  var stop = surface_y
+  for pocket in dive.sea.pockets {
+    if pocket.arch.spans(from.x) and pocket.arch.ceiling_at(from.x) <= from.y {
+      stop = max(stop, min(from.y, pocket.underside_at(from.x)))
+    }
+  }
+
+  stop
+}

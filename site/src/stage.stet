@@ -1,0 +1,113 @@
+// The canvas: its frames, and aiming by mouse, finger or keys.
+import browser
+import ./game
+import ./paint/brush { picture_height, picture_width }
+import ./paint/picture { Scene, paint_picture }
+import ./rules/space { Point }
+
+const longest_frame_ms = 250.0
+const arrow_step = 10
+
+// How far the wheel has to turn to change the puff by one unit.
+const wheel_step = 50.0
+
+pub view Stage() {
+  var is_mouse = true
+  var wheel_turn = 0.0
+
+  // A finger hides what it points at, so it only aims, and the Puff button does the rest.
+  fn press(event: PointerEvent) {
+    @is_mouse = not (event.touch or event.pen)
+    follow(event)
+  }
+
+  // The second half of a double click may be meant for a button that has just gone.
+  fn click(event: PointerEvent) {
+    is_inside = 0.0 <= event.x <= event.width and 0.0 <= event.y <= event.height
+    if not @is_mouse or not is_inside or event.click_count > 1 { return }
+    game.hover_at(place_of(event))
+    game.blow()
+  }
+
+  fn turn_wheel(distance: F64) {
+    @wheel_turn += distance
+    if @wheel_turn.abs() < wheel_step { return }
+    game.choose_size(game.size + (if @wheel_turn < 0.0 { 1 } else { -1 }))
+    @wheel_turn = 0.0
+  }
+
+  <canvas
+    id="sea"
+    tabindex="0"
+    autofocus
+    role="application"
+    aria-label="The sea. Arrow keys aim, and Space puffs."
+    on.mount={await animate(element)}
+    on.pointerdown={press(event)}
+    on.pointermove={follow(event)}
+    on.pointerleave={game.hover_at(none)}
+    on.click={click(event)}
+    on.wheel.prevent={turn_wheel(event.dy)}
+    on.keydown={press_key(event)}
+  ></canvas>
+}
+
+fn follow(event: PointerEvent) {
+  if event.touch or event.pen {
+    game.aim_at(place_of(event))
+  } else {
+    game.hover_at(place_of(event))
+  }
+}
+
+fn place_of(event: PointerEvent) -> Point {
+  scale = picture_width / event.width
+  Point {
+    x: (event.x * scale).round().to_int_clamped(),
+    y: (event.y * scale).round().to_int_clamped(),
+  }
+}
+
+fn press_key(event: KeyEvent) {
+  if event.ctrl or event.alt or event.meta { return }
+  step = if event.shift { 1 } else { arrow_step }
+  match event.key {
+    "ArrowLeft" => game.nudge_aim(-step, 0)
+    "ArrowRight" => game.nudge_aim(step, 0)
+    "ArrowUp" => game.nudge_aim(0, -step)
+    "ArrowDown" => game.nudge_aim(0, step)
+    " " | "Enter" => if not event.repeat { game.blow() }
+    else => return
+  }
+
+  event.prevent_default()
+}
+
+fn animate(canvas: HTMLCanvasElement) {
+  pen = canvas.get_context("2d") else return
+  var last_frame = await Window.next_frame()
+  loop {
+    now = await Window.next_frame()
+
+    // A hidden tab gets no frames, so a long gap counts as a short one.
+    seconds = min(now - last_frame, longest_frame_ms) / 1000.0
+    last_frame = now
+    _ = game.advance(seconds)
+
+    scale = fit(canvas)
+    pen.set_transform(scale, 0, 0, scale, 0, 0)
+    paint_picture(pen, Scene { wreck: game.wreck, dive: game.dive, puff: game.puff }, now / 1000.0)
+  }
+}
+
+// Gives the canvas a pixel for each of the screen's, and returns how many go to a unit of the sea.
+fn fit(canvas: HTMLCanvasElement) -> F64 {
+  width = (F64(canvas.client_width) * min(window.device_pixel_ratio, 2.0)).to_int_clamped(1, 2400)
+  scale = F64(width) / picture_width
+  if canvas.width != width {
+    canvas.width = width
+    canvas.height = (picture_height * scale).round()
+  }
+
+  scale
+}
