@@ -1,5 +1,5 @@
 import test_tabs { css, wait }
-import ./helpers { counts, holds, open_game, puff, shows_air }
+import ./helpers { color, counts, holds, open_game, puff, shows_air }
 
 with test_tabs
 
@@ -36,4 +36,14 @@ test "pooled air is drawn as deep as the rules have it" {
   puff(tab, 580, 580, 6)
   wait(1s)
   expect shows_air(tab, 580, 464) and not shows_air(tab, 580, 477)
+}
+
+test "the boat leans toward the end that's short of air" {
+  tab = open_game()
+
+  // This is just above the front of the keel.
+  expect color(tab, 372, 173).b > 150
+  puff(tab, 370, 580, 10)
+  wait(2s)
+  expect color(tab, 372, 173).b < 80
 }

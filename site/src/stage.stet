@@ -3,10 +3,14 @@ import browser
 import ./game
 import ./paint/brush { picture_height, picture_width }
 import ./paint/picture { Scene, paint_picture }
+import ./paint/poses { Poses }
 import ./rules/space { Point }
 
 const longest_frame_ms = 250.0
 const arrow_step = 10
+
+// On a canvas that's narrower than this, the tags shrink less than the picture does.
+const full_size_tags_width = 720.0
 
 // How far the wheel has to turn to change the puff by one unit.
 const wheel_step = 50.0
@@ -85,6 +89,7 @@ fn press_key(event: KeyEvent) {
 
 fn animate(canvas: HTMLCanvasElement) {
   pen = canvas.get_context("2d") else return
+  var poses = Poses(game.dive)
   var last_frame = await Window.next_frame()
   loop {
     now = await Window.next_frame()
@@ -92,11 +97,20 @@ fn animate(canvas: HTMLCanvasElement) {
     // A hidden tab gets no frames, so a long gap counts as a short one.
     seconds = min(now - last_frame, longest_frame_ms) / 1000.0
     last_frame = now
-    _ = game.advance(seconds)
+    events = game.advance(seconds)
+    poses.follow(game.dive, game.puff.aim, events, seconds)
+    if not Window.matches_media("(prefers-reduced-motion: reduce)") { poses.seconds += seconds }
 
     scale = fit(canvas)
     pen.set_transform(scale, 0, 0, scale, 0, 0)
-    paint_picture(pen, Scene { wreck: game.wreck, dive: game.dive, puff: game.puff }, now / 1000.0)
+    tag_zoom = (full_size_tags_width / F64(max(canvas.client_width, 1))).clamp(1.0, 1.9)
+    paint_picture(pen, Scene {
+      wreck: game.wreck,
+      dive: game.dive,
+      puff: game.puff,
+      poses,
+      tag_zoom,
+    })
   }
 }
 

@@ -1,8 +1,10 @@
 // Air, whether it's pooled or loose.
 import browser
+import math { tau }
 import ../rules/arch { Arch }
 import ../rules/bubble { Bubble }
 import ./brush { Pen, disc, fade, ring, stroke_with }
+import ./poses { Ripple, ripple_seconds }
 
 const bubble_radius = 8.0
 
@@ -58,4 +60,13 @@ pub fn paint_bubble(pen: Pen, x: F64, y: F64, radius: F64) {
   disc(pen, x, y, radius, "rgb(200 245 255 / 0.45)")
   ring(pen, x, y, radius, "rgb(240 254 255 / 0.95)", 1.6)
   disc(pen, x - radius * 0.35, y - radius * 0.35, radius * 0.26, "#ffffff")
+}
+
+pub fn paint_ripples(pen: Pen, ripples: [Ripple]) {
+  for ripple in ripples {
+    spent = ripple.age / ripple_seconds
+    pen.begin_path()
+    pen.ellipse(ripple.at.x, ripple.at.y, 6.0 + 22.0 * spent, 3.0 + 6.0 * spent, 0, 0, tau)
+    stroke_with(pen, "rgb(255 255 255 / {(0.8 - 0.8 * spent).to_fixed(2)})", 2.0)
+  }
 }

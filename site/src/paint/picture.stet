@@ -1,33 +1,69 @@
 // Puts the whole picture together, from the back to the front.
 import browser
 import ../rules/dive { Dive }
-import ../rules/wreck { Wreck, rail_y }
 import ../rules/puff { Puff }
+import ../rules/wreck { Wreck, hold_count, rail_y }
 import ./aim { paint_aim }
-import ./air { paint_bubbles, paint_pool }
+import ./air { paint_bubbles, paint_pool, paint_ripples }
 import ./brush { Pen, at }
 import ./dolphin { paint_dolphin }
 import ./hull { paint_hold, paint_hull, paint_mast_stump }
+import ./markers { paint_hold_markers, paint_pocket_markers }
+import ./poses { Poses }
 import ./rock { paint_ledge }
 import ./water { paint_seabed, paint_sky, paint_water }
 
-pub data Scene { wreck: read Wreck, dive: read Dive, puff: Puff }
+pub data Scene { wreck: read Wreck, dive: read Dive, puff: Puff, poses: read Poses, tag_zoom: F64 }
 
-pub fn paint_picture(pen: Pen, scene: Scene, seconds: F64) {
-  (wreck, dive) = (scene.wreck, scene.dive)
+pub fn paint_picture(pen: Pen, scene: Scene) {
+  (dive, poses) = (scene.dive, scene.poses)
   pen.line_cap = :round
   pen.line_join = :round
   paint_sky(pen)
-  paint_water(pen, seconds)
+  paint_water(pen, poses.seconds)
   paint_seabed(pen)
-  at(pen, F64(wreck.mast_x), F64(rail_y), () => paint_hull(pen))
-  for index, pocket in dive.sea.pockets {
-    if index < 2 { paint_hold(pen, pocket.arch) } else { paint_ledge(pen, pocket.arch) }
-    paint_pool(pen, pocket.arch, F64(pocket.waterline), seconds)
+  paint_boat(pen, scene)
+  paint_reef(pen, scene)
+  paint_swimmer(pen, scene)
+  if dive.phase() == :aiming { paint_aim(pen, dive, scene.puff, poses.seconds) }
+  paint_bubbles(pen, dive.sea.bubbles)
+  paint_ripples(pen, poses.ripples)
+}
+
+fn paint_boat(pen: Pen, scene: Scene) {
+  (x, y) = (F64(scene.wreck.mast_x), F64(rail_y))
+  at(pen, x, y, () => {
+    pen.rotate(scene.poses.lean)
+    paint_hull(pen)
+    at(pen, -x, -y, () => paint_holds(pen, scene))
+    paint_mast_stump(pen)
+  })
+}
+
+fn paint_holds(pen: Pen, scene: Scene) {
+  for index, load in [scene.dive.load.bow, scene.dive.load.stern] {
+    hold = scene.dive.sea.pockets[index]
+    paint_hold(pen, hold.arch)
+    paint_pool(pen, hold.arch, scene.poses.waterlines[index], scene.poses.seconds)
+    paint_hold_markers(pen, hold, load, scene.tag_zoom)
+  }
+}
+
+fn paint_reef(pen: Pen, scene: Scene) {
+  pockets = scene.dive.sea.pockets
+  for index in hold_count..pockets.size {
+    paint_pool(pen, pockets[index].arch, scene.poses.waterlines[index], scene.poses.seconds)
+    paint_ledge(pen, pockets[index].arch)
   }
 
-  at(pen, F64(wreck.mast_x), F64(rail_y), () => paint_mast_stump(pen))
-  at(pen, F64(dive.dolphin.x), F64(dive.dolphin.y), () => paint_dolphin(pen, seconds))
-  paint_bubbles(pen, dive.sea.bubbles)
-  if dive.phase() == :aiming { paint_aim(pen, dive, scene.puff, seconds) }
+  for pocket in pockets[hold_count..] { paint_pocket_markers(pen, pocket, scene.tag_zoom) }
+}
+
+fn paint_swimmer(pen: Pen, scene: Scene) {
+  (beak, poses) = (scene.dive.dolphin, scene.poses)
+  at(pen, F64(beak.x), F64(beak.y), () => {
+    pen.scale(poses.facing, 1)
+    pen.rotate(poses.pitch + 0.03 * (poses.seconds * 1.3).sin())
+    paint_dolphin(pen, poses.seconds)
+  })
 }

@@ -4,8 +4,10 @@ import ./boat { Ends }
 import ./pocket { Pocket }
 import ./space { Point, Side }
 
-pub const hold_width = 150
-pub const hold_depth = 62
+pub const hold_count = 2
+
+const hold_width = 150
+const hold_depth = 62
 
 // The y of every boat's rail.
 pub const rail_y = 270

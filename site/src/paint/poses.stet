@@ -1,0 +1,57 @@
+// What moves only for the eye. Poses follow the dive smoothly, and never affect it.
+import ../rules/boat { tilt }
+import ../rules/dive { Dive }
+import ../rules/sea { Event }
+import ../rules/space { Point }
+
+pub const ripple_seconds = 0.7
+
+// The boat leans this many radians for each unit by which its ends differ.
+const lean_per_unit = 0.009
+
+pub data Ripple { at: Point, age: F64 = 0.0 }
+
+pub data Poses {
+  // The clock for waves, weeds and fins, which stands still for someone who wants less motion.
+  seconds: F64 = 0.0,
+  waterlines: List<F64>,
+  // This is 1 if the dolphin faces right and -1 if it faces left, and in between as it turns.
+  facing: F64 = 1.0,
+  pitch: F64 = 0.0,
+  lean: F64 = 0.0,
+  seconds_afloat: F64 = 0.0,
+  ripples: List<Ripple> = [],
+}
+
+pub fn Poses.new(dive: Dive) -> Poses {
+  Poses { waterlines: dive.sea.pockets.map(pocket => F64(pocket.waterline)) }
+}
+
+pub fn Poses.follow(edit self, dive: Dive, aim: Point, events: [Event], seconds: F64) {
+  share = 1.0 - (-11.0 * seconds).exp()
+  for i, pocket in dive.sea.pockets { ease(edit @waterlines[i], F64(pocket.waterline), share) }
+  if dive.phase() != :bubbling { @turn_dolphin(dive.dolphin, aim, share) }
+  ease(edit @lean, lean_of(dive), share / 3.0)
+  @seconds_afloat = if dive.phase() == :raised { @seconds_afloat + seconds } else { 0.0 }
+
+  for edit ripple in @ripples { ripple.age += seconds }
+  @ripples.retain(ripple => ripple.age < ripple_seconds)
+  for event in events {
+    if event is :pooled(at, _) | :surfaced(at) { @ripples.push(Ripple { at }) }
+  }
+}
+
+fn Poses.turn_dolphin(edit self, dolphin: Point, aim: Point, share: F64) {
+  (across, down) = (F64(aim.x - dolphin.x), F64(aim.y - dolphin.y))
+  ease(edit @facing, if across < 0.0 { -1.0 } else { 1.0 }, share)
+  ease(edit @pitch, down.atan2(across.abs()).clamp(-0.55, 0.3), share)
+}
+
+// An empty boat lies flat on its rocks, however its load is stowed.
+fn lean_of(dive: Dive) -> F64 {
+  air = dive.air()
+  if air.bow <= dive.load.bow and air.stern <= dive.load.stern { return 0.0 }
+  F64(tilt(air, dive.load).clamp(-8, 8)) * lean_per_unit
+}
+
+fn ease(edit value: F64, target: F64, share: F64) { value += (target - value) * share }
