@@ -1,6 +1,7 @@
 // Puts the whole picture together, from the back to the front.
 import browser
 import ../rules/dive { Dive }
+import ../rules/pocket { Pocket }
 import ../rules/puff { Puff }
 import ../rules/wreck { Wreck, hold_count, rail_y }
 import ./aim { paint_aim }
@@ -9,8 +10,9 @@ import ./brush { Pen, at }
 import ./dolphin { paint_dolphin }
 import ./hull { paint_hold, paint_hull, paint_mast_stump }
 import ./markers { paint_hold_markers, paint_pocket_markers }
-import ./poses { Poses }
+import ./poses { PocketPose, Poses }
 import ./rock { paint_ledge }
+import ./shell { paint_shell }
 import ./water { paint_seabed, paint_sky, paint_water }
 
 pub data Scene { wreck: read Wreck, dive: read Dive, puff: Puff, poses: read Poses, tag_zoom: F64 }
@@ -44,7 +46,7 @@ fn paint_holds(pen: Pen, scene: Scene) {
   for index, load in [scene.dive.load.bow, scene.dive.load.stern] {
     hold = scene.dive.sea.pockets[index]
     paint_hold(pen, hold.arch)
-    paint_pool(pen, hold.arch, scene.poses.waterlines[index], scene.poses.seconds)
+    paint_pool(pen, hold.arch, scene.poses.pockets[index].waterline, scene.poses.seconds)
     paint_hold_markers(pen, hold, load, scene.tag_zoom)
   }
 }
@@ -52,11 +54,20 @@ fn paint_holds(pen: Pen, scene: Scene) {
 fn paint_reef(pen: Pen, scene: Scene) {
   pockets = scene.dive.sea.pockets
   for index in hold_count..pockets.size {
-    paint_pool(pen, pockets[index].arch, scene.poses.waterlines[index], scene.poses.seconds)
-    paint_ledge(pen, pockets[index].arch)
+    paint_pocket(pen, pockets[index], scene.poses.pockets[index], scene.poses.seconds)
   }
 
   for pocket in pockets[hold_count..] { paint_pocket_markers(pen, pocket, scene.tag_zoom) }
+}
+
+fn paint_pocket(pen: Pen, pocket: Pocket, pose: PocketPose, seconds: F64) {
+  if pocket.kind == :shell {
+    paint_shell(pen, pocket, pose.waterline, pose.seconds_since_tip, seconds)
+    return
+  }
+
+  paint_pool(pen, pocket.arch, pose.waterline, seconds)
+  paint_ledge(pen, pocket.arch)
 }
 
 fn paint_swimmer(pen: Pen, scene: Scene) {

@@ -11,10 +11,12 @@ const lean_per_unit = 0.009
 
 pub data Ripple { at: Point, age: F64 = 0.0 }
 
+pub data PocketPose { waterline: F64, seconds_since_tip: F64 = F64.infinity() }
+
 pub data Poses {
   // The clock for waves, weeds and fins, which stands still for someone who wants less motion.
   seconds: F64 = 0.0,
-  waterlines: List<F64>,
+  pockets: List<PocketPose>,
   // This is 1 if the dolphin faces right and -1 if it faces left, and in between as it turns.
   facing: F64 = 1.0,
   pitch: F64 = 0.0,
@@ -24,12 +26,16 @@ pub data Poses {
 }
 
 pub fn Poses.new(dive: Dive) -> Poses {
-  Poses { waterlines: dive.sea.pockets.map(pocket => F64(pocket.waterline)) }
+  Poses { pockets: dive.sea.pockets.map(pocket => PocketPose { waterline: F64(pocket.waterline) }) }
 }
 
 pub fn Poses.follow(edit self, dive: Dive, aim: Point, events: [Event], seconds: F64) {
   share = 1.0 - (-11.0 * seconds).exp()
-  for i, pocket in dive.sea.pockets { ease(edit @waterlines[i], F64(pocket.waterline), share) }
+  for i, pocket in dive.sea.pockets {
+    ease(edit @pockets[i].waterline, F64(pocket.waterline), share)
+    @pockets[i].seconds_since_tip += seconds
+  }
+
   if dive.phase() != :bubbling { @turn_dolphin(dive.dolphin, aim, share) }
   ease(edit @lean, lean_of(dive), share / 3.0)
   @seconds_afloat = if dive.phase() == :raised { @seconds_afloat + seconds } else { 0.0 }
@@ -37,7 +43,10 @@ pub fn Poses.follow(edit self, dive: Dive, aim: Point, events: [Event], seconds:
   for edit ripple in @ripples { ripple.age += seconds }
   @ripples.retain(ripple => ripple.age < ripple_seconds)
   for event in events {
-    if event is :pooled(at, _) | :surfaced(at) { @ripples.push(Ripple { at }) }
+    match event {
+      :pooled(at, _) | :spilled(at) | :surfaced(at) => @ripples.push(Ripple { at })
+      :tipped(index) => @pockets[index].seconds_since_tip = 0.0
+    }
   }
 }
 

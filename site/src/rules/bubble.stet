@@ -4,6 +4,7 @@ import ./space { Point, Side, sea_width, surface_y }
 
 const rising_speed = 4
 const sliding_speed = 4
+const gap_in_pour = 8
 const ticks_in_flight = 24
 
 // How far past a lip a bubble goes before it rises again.
@@ -34,6 +35,17 @@ pub fn leaving(pocket: Pocket, side: Side, from: Point) -> Bubble {
   lip = pocket.arch.lip(side)
   past = Point { x: lip.x + side.direction * lip_clearance, y: lip.y }
   Bubble { at: from, motion: :spilling(past) }
+}
+
+// Many units that leave a pocket at once, lined up behind the lip.
+pub fn pouring(pocket: Pocket, side: Side, units: Size) -> List<Bubble> {
+  claim result.size == units
+
+  lip = pocket.arch.lip(side)
+  List.filled_by(units, unit => {
+    x = (lip.x - side.direction * unit * gap_in_pour).clamp(pocket.arch.left.x, pocket.arch.right.x)
+    leaving(pocket, side, Point { x, y: max(lip.y, pocket.arch.ceiling_at(x)) })
+  })
 }
 
 // The water slows a thrown bubble to a stop.

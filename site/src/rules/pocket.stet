@@ -6,8 +6,12 @@ import ./space { Side }
 // The room that one unit of air takes up.
 pub const unit_area = 400
 
+// A shell is hinged at its lower lip, and tips its whole load over the other as soon as it's full.
+pub type Kind = fixed | shell
+
 pub type Pocket {
   pub readonly arch: Arch,
+  pub readonly kind: Kind,
   pub readonly held: Int,
   // The y of the air's underside. It follows from `held`, and is kept because every bubble asks.
   pub readonly waterline: Int,
@@ -19,11 +23,11 @@ pub type Pocket {
   claim @held * unit_area <= @arch.area_above(min(@arch.left.y, @arch.right.y))
 
 // What became of a unit of air that reached a pocket.
-pub type Arrival = trapped | overflowed(Side)
+pub type Arrival = trapped | overflowed(Side) | tipped(Side, units: Int)
 
 // The pocket starts with `held` units, or with as many of them as fit.
-pub fn Pocket.new(arch: Arch, held: Size = 0) -> Pocket {
-  var pocket = Pocket { arch, held: 0, waterline: arch.crown.y }
+pub fn Pocket.new(arch: Arch, held: Size = 0, kind: Kind = :fixed) -> Pocket {
+  var pocket = Pocket { arch, kind, held: 0, waterline: arch.crown.y }
   pocket.fill_to(min(held, pocket.capacity()))
   pocket
 }
@@ -45,7 +49,8 @@ pub fn Pocket.capacity(self) -> Int { @arch.area_above(@brim()) / unit_area }
 pub fn Pocket.underside_at(self, x: Int) -> Int { max(@arch.ceiling_at(x), @waterline) }
 
 pub fn Pocket.receive(edit self) -> Arrival {
-  claim @arch == old @arch
+  claim @arch == old @arch and @kind == old @kind
+  claim (result is :tipped(_, _)) == (@kind == :shell and old @held + 1 >= old @capacity())
   claim match result {
     :trapped => @held == old @held + 1
 
@@ -55,6 +60,13 @@ pub fn Pocket.receive(edit self) -> Arrival {
         and (every side: Side { @arch.lip(outlet).y <= @arch.lip(side).y })
         and (@held + 1) * unit_area > @arch.area_above(@arch.lip(outlet).y)
     }
+    :tipped(outlet, units) => units == old @held + 1 and @held == 0 and outlet == old @outlet()
+  }
+
+  if @kind == :shell and @held + 1 >= @capacity() {
+    units = @held + 1
+    @fill_to(0)
+    return :tipped(@outlet(), units)
   }
 
   if @held < @capacity() {

@@ -37,3 +37,9 @@ test "the waterline falls with each unit, fastest where the pocket is narrow" {
   waterlines = [0, 1, 3, 6].map(held => Pocket(bowl(130, 130), held: held).waterline)
   expect waterlines == [100, 109, 119, 130]
 }
+
+test "a shell tips its whole load as it fills, and then starts again" {
+  var shell = Pocket(bowl(160, 130), held: 3, kind: :shell)
+  expect pour(edit shell, 3) == [:trapped, :tipped(:right, 5), :trapped]
+  expect shell.held == 1
+}

@@ -1,5 +1,5 @@
 // The sea keeps count of all its air.
-import ./bubble { Bubble, leaving }
+import ./bubble { Bubble, leaving, pouring }
 import ./pocket { Pocket }
 import ./space { Point }
 
@@ -16,7 +16,11 @@ pub type Sea {
   claim @lost >= 0
 
 // What a tick did that's worth a sound or a splash.
-pub type Event = pooled(at: Point, held: Int) | spilled(at: Point) | surfaced(at: Point)
+pub type Event =
+  | pooled(at: Point, held: Int)
+  | spilled(at: Point)
+  | tipped(pocket: Int)
+  | surfaced(at: Point)
 
 pub fn Sea.new(take pockets: List<Pocket>) -> Sea {
   claim result.pockets == pockets and result.is_still() and result.lost == 0
@@ -53,7 +57,7 @@ pub fn Sea.tick(edit self) -> List<Event> {
 
     match bubble.next_move(@pockets) {
       :goes_on(moved) => loose.push(moved)
-      :enters(index) => events.push(enter(edit @pockets[index], bubble.at, edit loose))
+      :enters(index) => events.push(enter(edit @pockets[index], index, bubble.at, edit loose))
       :surfaces => {
         @lost += 1
         events.push(:surfaced(bubble.at))
@@ -66,7 +70,7 @@ pub fn Sea.tick(edit self) -> List<Event> {
 }
 
 // Gives one unit to a pocket, and adds whatever comes out of it to `loose`.
-fn enter(edit pocket: Pocket, at: Point, edit loose: List<Bubble>) -> Event {
+fn enter(edit pocket: Pocket, index: Int, at: Point, edit loose: List<Bubble>) -> Event {
   claim pocket.held + loose.size == old pocket.held + old loose.size + 1
 
   match pocket.receive() {
@@ -74,6 +78,10 @@ fn enter(edit pocket: Pocket, at: Point, edit loose: List<Bubble>) -> Event {
     :overflowed(side) => {
       loose.push(leaving(pocket, side, at))
       :spilled(pocket.arch.lip(side))
+    }
+    :tipped(side, units) => {
+      loose.append(pouring(pocket, side, units))
+      :tipped(index)
     }
   }
 }

@@ -50,3 +50,14 @@ test "a bubble slides up a slope to the pocket beyond it, and never through the 
 
   expect held(sea) == [0, 1]
 }
+
+test "one unit can tip a shell, whose load tips the next" {
+  shells = [
+    Pocket(bowl(100, 500), held: 4, kind: :shell),
+    Pocket(bowl(200, 300), held: 2, kind: :shell),
+  ]
+  var sea = Sea(shells)
+  release_at(edit sea, 110, 1)
+  settle(edit sea)
+  expect held(sea) == [0, 2] and sea.lost == 5
+}
