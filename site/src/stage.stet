@@ -40,6 +40,7 @@ pub view Stage() {
     @wheel_turn = 0.0
   }
 
+  // allow(a11y): Space and Enter do what a click does, in `press_key`.
   <canvas
     id="sea"
     tabindex="0"

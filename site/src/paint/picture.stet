@@ -11,6 +11,7 @@ import ./dolphin { paint_dolphin }
 import ./hull { paint_hold, paint_hull, paint_mast_stump }
 import ./markers { paint_hold_markers, paint_pocket_markers }
 import ./poses { PocketPose, Poses }
+import ./pufferfish { paint_pufferfish }
 import ./rock { paint_ledge }
 import ./shell { paint_shell }
 import ./water { paint_seabed, paint_sky, paint_water }
@@ -68,6 +69,9 @@ fn paint_pocket(pen: Pen, pocket: Pocket, pose: PocketPose, seconds: F64) {
 
   paint_pool(pen, pocket.arch, pose.waterline, seconds)
   paint_ledge(pen, pocket.arch)
+  if pocket.kind is :guarded(side, _) {
+    paint_pufferfish(pen, pocket.arch.lip(side), side, pose.fish_swell, seconds)
+  }
 }
 
 fn paint_swimmer(pen: Pen, scene: Scene) {

@@ -1,6 +1,7 @@
 // What moves only for the eye. Poses follow the dive smoothly, and never affect it.
 import ../rules/boat { tilt }
 import ../rules/dive { Dive }
+import ../rules/pocket { Pocket }
 import ../rules/sea { Event }
 import ../rules/space { Point }
 
@@ -11,7 +12,7 @@ const lean_per_unit = 0.009
 
 pub data Ripple { at: Point, age: F64 = 0.0 }
 
-pub data PocketPose { waterline: F64, seconds_since_tip: F64 = F64.infinity() }
+pub data PocketPose { waterline: F64, fish_swell: F64, seconds_since_tip: F64 = F64.infinity() }
 
 pub data Poses {
   // The clock for waves, weeds and fins, which stands still for someone who wants less motion.
@@ -25,14 +26,19 @@ pub data Poses {
   ripples: List<Ripple> = [],
 }
 
-pub fn Poses.new(dive: Dive) -> Poses {
-  Poses { pockets: dive.sea.pockets.map(pocket => PocketPose { waterline: F64(pocket.waterline) }) }
+pub fn Poses.new(dive: Dive) -> Poses { Poses { pockets: dive.sea.pockets.map(resting_pose) } }
+
+fn resting_pose(pocket: Pocket) -> PocketPose {
+  fish_swell = if pocket.kind is :guarded(_, true) { 1.0 } else { 0.0 }
+  PocketPose { waterline: F64(pocket.waterline), fish_swell }
 }
 
 pub fn Poses.follow(edit self, dive: Dive, aim: Point, events: [Event], seconds: F64) {
   share = 1.0 - (-11.0 * seconds).exp()
   for i, pocket in dive.sea.pockets {
-    ease(edit @pockets[i].waterline, F64(pocket.waterline), share)
+    resting = resting_pose(pocket)
+    ease(edit @pockets[i].waterline, resting.waterline, share)
+    ease(edit @pockets[i].fish_swell, resting.fish_swell, share)
     @pockets[i].seconds_since_tip += seconds
   }
 

@@ -2,16 +2,14 @@
 import ./space { Point, Side }
 
 // An underside that curves down from its crown to a lip on each side. If the crown is at one end,
-// the arch is a slope. A greater `squareness` flattens the roof and steepens the walls.
-pub data Arch { left: Point, crown: Point, right: Point, squareness: Squareness = 2 }
+// the arch is a slope. A boxy one has a flatter roof and steeper walls.
+pub data Arch { left: Point, crown: Point, right: Point, is_boxy: Bool = false }
   where left.x <= crown.x <= right.x
     and crown.y <= left.y
     and crown.y <= right.y
     and left.is_in_sea()
     and crown.is_in_sea()
     and right.is_in_sea()
-
-type Squareness = Int where 2 <= it <= 4
 
 const thickness_at_crown = 22
 
@@ -21,12 +19,18 @@ pub fn Arch.lip(self, side: Side) -> Point {
 
 pub fn Arch.spans(self, x: Int) -> Bool { @left.x <= x <= @right.x }
 
-// The y of the underside, at an x that the arch spans.
+// The y of the underside. Beyond a lip, it's the y of that lip.
 pub fn Arch.ceiling_at(self, x: Int) -> Int {
-  if x == @crown.x { return @crown.y }
+  claim never panics
+  claim @crown.y <= result <= max(@left.y, @right.y)
+
+  if x <= @left.x { return @left.y }
+  if x >= @right.x { return @right.y }
   lip = if x < @crown.x { @left } else { @right }
-  run = (x - @crown.x).abs().pow(@squareness)
-  whole_run = (lip.x - @crown.x).abs().pow(@squareness)
+  var run = (x - @crown.x).pow(2), whole_run = (lip.x - @crown.x).pow(2)
+  prove 0 <= run <= whole_run <= 810_000
+  if @is_boxy { (run, whole_run) = (run * run, whole_run * whole_run) }
+  prove 0 <= run <= whole_run
   @crown.y + (lip.y - @crown.y) * run / whole_run
 }
 
@@ -34,12 +38,18 @@ pub fn Arch.ceiling_at(self, x: Int) -> Int {
 pub fn Arch.top_at(self, x: Int) -> Int { (@crown.y + @ceiling_at(x)) / 2 - thickness_at_crown }
 
 // The area of the hollow between the underside and the level `y`.
+pub spec fn Arch.room_above(self, y: Int) -> Int {
+  range_list(@left.x, @right.x).sum(x => max(0, y - @ceiling_at(x)))
+}
+
 pub fn Arch.area_above(self, y: Int) -> Int {
+  claim result == @room_above(y)
   claim result >= 0
 
   var area = 0
   for x in @left.x..@right.x {
     invariant area >= 0
+    invariant area == range_list(@left.x, x).sum(done => max(0, y - @ceiling_at(done)))
 
     area += max(0, y - @ceiling_at(x))
   }
@@ -53,4 +63,16 @@ pub fn Arch.is_within(self, margin: Int, point: Point) -> Bool {
   if point.x < @left.x - margin or point.x > @right.x + margin { return false }
   x = point.x.clamp(@left.x, @right.x)
   @top_at(x) - margin <= point.y < @ceiling_at(x) + margin
+}
+
+// A lower level never has less room above it.
+pub proof fn room_grows_with_depth(arch: Arch, higher: Int, lower: Int) {
+  require higher <= lower
+  claim arch.room_above(higher) <= arch.room_above(lower)
+
+  sum_le(
+    range_list(arch.left.x, arch.right.x),
+    x => max(0, higher - arch.ceiling_at(x)),
+    x => max(0, lower - arch.ceiling_at(x)),
+  )
 }

@@ -17,6 +17,7 @@ pub type Dive {
   pub readonly puffs: List<Int> = [],
   // The air that the reef held before the dolphin came.
   old_air: Int,
+  have_fish_turned: Bool = true,
 }
   claim @sea.pockets.size >= 2
 
@@ -67,11 +68,20 @@ pub fn Dive.blow(edit self, puff: Puff) -> Bool {
   if @phase() != :aiming { return false }
   @sea.release(puff.bubbles(@dolphin, @sea.pockets))
   @puffs.push(puff.size)
+  @have_fish_turned = false
   true
 }
 
+// The pufferfish turn once each puff has settled, unless the boat is already lifting. So a puff
+// always meets the reef that the player saw.
 pub fn Dive.tick(edit self) -> List<Event> {
   claim @puffs == old @puffs and @load == old @load
 
-  @sea.tick()
+  events = @sea.tick()
+  if @sea.is_still() and not @have_fish_turned and @verdict() != :lifts {
+    @sea.turn_fish()
+    @have_fish_turned = true
+  }
+
+  events
 }

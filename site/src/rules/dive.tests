@@ -1,8 +1,10 @@
+import ./arch { Arch }
 import ./helpers { play, puff_at }
+import ./pocket { Pocket }
 
-fn open_water() -> Dive {
+fn new_dive(reef: List<Pocket> = []) -> Dive {
   dolphin = Point { x: 450, y: 640 }
-  Dive(Wreck { name: "", tip: "", mast_x: 450, load: Ends { bow: 5, stern: 5 }, dolphin, reef: [] })
+  Dive(Wreck { name: "", tip: "", mast_x: 450, load: Ends { bow: 5, stern: 5 }, dolphin, reef })
 }
 
 fn under_bow(size: Int) -> Puff { puff_at(380, 600, size) }
@@ -10,7 +12,7 @@ fn under_bow(size: Int) -> Puff { puff_at(380, 600, size) }
 fn under_stern(size: Int) -> Puff { puff_at(520, 600, size) }
 
 test "the boat lifts once it has enough air at both ends" {
-  var dive = open_water()
+  var dive = new_dive()
   play(edit dive, [under_bow(6)])
   expect dive.phase() == :aiming and dive.air() == Ends { bow: 6, stern: 0 }
   play(edit dive, [under_stern(5)])
@@ -19,7 +21,7 @@ test "the boat lifts once it has enough air at both ends" {
 }
 
 test "too much air at one end holds the boat down, until the other is topped up" {
-  var dive = open_water()
+  var dive = new_dive()
   play(edit dive, [under_bow(6), under_stern(10)])
   expect dive.phase() == :aiming and dive.verdict() == :bow_down
   play(edit dive, [under_bow(2)])
@@ -27,7 +29,7 @@ test "too much air at one end holds the boat down, until the other is topped up"
 }
 
 test "the fifth breath is the last, and it can still raise the boat" {
-  var lost = open_water(), won = open_water()
+  var lost = new_dive(), won = new_dive()
   play(edit lost, [2, 2, 1].map(under_bow) + [3, 2].map(under_stern))
   expect lost.phase() == :out_of_breath and not lost.blow(under_bow(1))
   play(edit won, [2, 2, 2].map(under_bow) + [3, 2].map(under_stern))
@@ -35,13 +37,43 @@ test "the fifth breath is the last, and it can still raise the boat" {
 }
 
 test "the dolphin waits for its last puff to settle" {
-  var dive = open_water()
+  var dive = new_dive()
   expect dive.blow(under_bow(3)) and not dive.blow(under_bow(3))
   expect dive.breaths_left() == 4
 }
 
 test "a full hold spills into the sea, and not into the other hold" {
-  var dive = open_water()
+  var dive = new_dive()
   play(edit dive, [10, 10].map(under_bow))
   expect dive.air() == Ends { bow: 18, stern: 0 } and dive.sea.lost == 2
+}
+
+// A full pocket, whose pufferfish will let 4 of its 6 units go under the stern.
+fn guarded_pocket(is_puffed: Bool) -> Pocket {
+  arch = Arch {
+    left: Point { x: 580, y: 415 },
+    crown: Point { x: 640, y: 400 },
+    right: Point { x: 700, y: 430 },
+  }
+
+  Pocket(arch, held: 6, kind: :guarded(:left, is_puffed))
+}
+
+test "a pufferfish turns once after each puff, and the air that it frees counts" {
+  var dive = new_dive(reef: [guarded_pocket(true)])
+  play(edit dive, [under_bow(6)])
+  expect dive.air() == Ends { bow: 6, stern: 4 }
+    and dive.sea.pockets[2].kind == :guarded(:left, false)
+  play(edit dive, [under_bow(1)])
+  expect dive.sea.pockets[2].kind == :guarded(:left, true)
+}
+
+test "a pufferfish can't upset a boat that's ready to lift" {
+  var dive = new_dive(reef: [guarded_pocket(false)])
+  play(edit dive, [under_bow(6), under_stern(3), under_stern(1)])
+
+  // The fish is puffed up now. One of these units reaches the stern, and two go in behind the fish.
+  play(edit dive, [puff_at(582, 600, 3)])
+  expect dive.phase() == :raised and dive.air() == Ends { bow: 6, stern: 5 }
+  expect dive.sea.pockets[2].held == 4
 }

@@ -1,13 +1,16 @@
 // A pocket is an arch with the air that's trapped under it. A slope is a pocket too. Its highest
 // lip is its crown, so it holds nothing and passes every bubble on.
-import ./arch { Arch }
+import ./arch { Arch, room_grows_with_depth }
 import ./space { Side }
 
 // The room that one unit of air takes up.
 pub const unit_area = 400
 
 // A shell is hinged at its lower lip, and tips its whole load over the other as soon as it's full.
-pub type Kind = fixed | shell
+// A guarded pocket has a pufferfish at one lip, which is closed while the fish is puffed up.
+pub type Kind = fixed | shell | guarded(Side, is_puffed: Bool)
+
+fn Kind.leaves_open(self, side: Side) -> Bool { self != :guarded(side, true) }
 
 pub type Pocket {
   pub readonly arch: Arch,
@@ -15,12 +18,15 @@ pub type Pocket {
   pub readonly held: Int,
   // The y of the air's underside. It follows from `held`, and is kept because every bubble asks.
   pub readonly waterline: Int,
-  // Two lips at the same height take turns, and this one's is next.
+  // Two open lips at the same height take turns, and this one's is next.
   turn: Side = :left,
 }
-  // The air that is trapped all fits above the highest lip.
   claim @held >= 0
-  claim @held * unit_area <= @arch.area_above(min(@arch.left.y, @arch.right.y))
+
+  // No trapped air ever lies below an open lip.
+  claim every side: Side {
+    if @kind.leaves_open(side) { @held * unit_area <= @arch.room_above(@arch.lip(side).y) }
+  }
 
 // What became of a unit of air that reached a pocket.
 pub type Arrival = trapped | overflowed(Side) | tipped(Side, units: Int)
@@ -32,10 +38,22 @@ pub fn Pocket.new(arch: Arch, held: Size = 0, kind: Kind = :fixed) -> Pocket {
   pocket
 }
 
+spec fn Pocket.is_highest_open(self, side: Side) -> Bool {
+  @kind.leaves_open(side)
+    and (every other: Side {
+      if @kind.leaves_open(other) { @arch.lip(side).y <= @arch.lip(other).y }
+    })
+}
+
+spec fn Pocket.has_room_for(self, units: Int, above: Side) -> Bool {
+  units * unit_area <= @arch.room_above(@arch.lip(above).y)
+}
+
 // The lip that the next overflow will leave by.
 pub fn Pocket.outlet(self) -> Side {
-  claim every side: Side { @arch.lip(result).y <= @arch.lip(side).y }
+  claim @is_highest_open(result)
 
+  if @kind is :guarded(side, true) { return side.opposite() }
   if @arch.left.y == @arch.right.y { return @turn }
   if @arch.left.y < @arch.right.y { :left } else { :right }
 }
@@ -53,14 +71,9 @@ pub fn Pocket.receive(edit self) -> Arrival {
   claim (result is :tipped(_, _)) == (@kind == :shell and old @held + 1 >= old @capacity())
   claim match result {
     :trapped => @held == old @held + 1
-
-    // Air leaves only by the highest lip, and only if there's no room for it above that lip.
-    :overflowed(outlet) => {
-      @held == old @held
-        and (every side: Side { @arch.lip(outlet).y <= @arch.lip(side).y })
-        and (@held + 1) * unit_area > @arch.area_above(@arch.lip(outlet).y)
-    }
-    :tipped(outlet, units) => units == old @held + 1 and @held == 0 and outlet == old @outlet()
+    :overflowed(side) =>
+      @held == old @held and @is_highest_open(side) and not @has_room_for(@held + 1, side)
+    :tipped(side, units) => units == old @held + 1 and @held == 0 and @is_highest_open(side)
   }
 
   if @kind == :shell and @held + 1 >= @capacity() {
@@ -79,9 +92,27 @@ pub fn Pocket.receive(edit self) -> Arrival {
   :overflowed(outlet)
 }
 
+// Has a pufferfish puff up or let go. Returns how many units no longer fit, and so must leave by
+// the outlet.
+pub fn Pocket.turn_fish(edit self) -> Int {
+  claim result >= 0 and @held + result == old @held
+  claim if result > 0 { @held == @capacity() }
+
+  :guarded(side, is_puffed) = @kind else return 0
+  before = @held
+  self = Pocket(@arch, held: before, kind: :guarded(side, not is_puffed))
+  before - @held
+}
+
 fn Pocket.fill_to(edit self, held: Int) {
   proved require 0 <= held <= @capacity()
 
+  // What fits above the higher lip fits above the lower one too.
+  proof room_grows_with_depth(
+    @arch,
+    min(@arch.left.y, @arch.right.y),
+    max(@arch.left.y, @arch.right.y),
+  )
   @waterline = waterline_for(@arch, @brim(), held, @capacity())
   @held = held
 }

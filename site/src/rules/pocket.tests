@@ -43,3 +43,14 @@ test "a shell tips its whole load as it fills, and then starts again" {
   expect pour(edit shell, 3) == [:trapped, :tipped(:right, 5), :trapped]
   expect shell.held == 1
 }
+
+test "a closed lip is passed over, however high it is" {
+  var pocket = Pocket(bowl(130, 115), held: 4, kind: :guarded(:right, true))
+  expect pour(edit pocket, 3) == [:trapped, :trapped, :overflowed(:left)]
+}
+
+test "when a pufferfish lets go, the air below its lip has to leave" {
+  var pocket = Pocket(bowl(130, 115), held: 6, kind: :guarded(:right, true))
+  expect pocket.turn_fish() == 4 and pocket.outlet() == :right
+  expect pocket.turn_fish() == 0 and pocket.outlet() == :left and pocket.held == 2
+}

@@ -69,6 +69,19 @@ pub fn Sea.tick(edit self) -> List<Event> {
   events
 }
 
+// Every pufferfish puffs up or lets go, and any air that it was holding back pours out.
+pub fn Sea.turn_fish(edit self) {
+  claim @total == old @total and @lost == old @lost and @pockets.size == old @pockets.size
+
+  for index in 0..@pockets.size {
+    invariant @total == @bubbles.size + @pockets.sum(pocket => pocket.held) + @lost
+    invariant @pockets.size == old @pockets.size
+
+    units = @pockets[index].turn_fish()
+    @bubbles.append(pouring(@pockets[index], @pockets[index].outlet(), units))
+  }
+}
+
 // Gives one unit to a pocket, and adds whatever comes out of it to `loose`.
 fn enter(edit pocket: Pocket, index: Int, at: Point, edit loose: List<Bubble>) -> Event {
   claim pocket.held + loose.size == old pocket.held + old loose.size + 1

@@ -37,5 +37,5 @@ fn hold(mast_x: Int, side: Side) -> Arch {
   outer = Point { x: mast_x + side.direction * hold_width, y: rail_y }
   crown = Point { x: mast_x + side.direction * hold_width * 2 / 5, y: rail_y - hold_depth }
   (left, right) = if side == :left { (outer, inner) } else { (inner, outer) }
-  Arch { left, crown, right, squareness: 4 }
+  Arch { left, crown, right, is_boxy: true }
 }
