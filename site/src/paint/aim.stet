@@ -31,7 +31,7 @@ pub fn paint_aim(pen: Pen, dive: Dive, puff: Puff, seconds: F64) {
   pen.begin_path()
   for landing in landings {
     pen.move_to(landing.x, landing.y)
-    pen.line_to(landing.x, first_stop(dive, landing))
+    for point in dive.sea.way_up(landing) { pen.line_to(point.x, point.y) }
   }
 
   stroke_with(pen, "rgb(225 250 255 / 0.45)", 1.6)
@@ -39,16 +39,4 @@ pub fn paint_aim(pen: Pen, dive: Dive, puff: Puff, seconds: F64) {
 
   for landing in landings { disc(pen, F64(landing.x), F64(landing.y), 3.0, "#ffe08a") }
   ring(pen, F64(puff.aim.x), F64(puff.aim.y), 11.0, "rgb(255 224 138 / 0.8)", 2.0)
-}
-
-// The y at which air that rises from here first meets something.
-fn first_stop(dive: Dive, from: Point) -> Int {
-  var stop = surface_y
-  for pocket in dive.sea.pockets {
-    if pocket.arch.spans(from.x) and pocket.arch.ceiling_at(from.x) <= from.y {
-      stop = max(stop, min(from.y, pocket.underside_at(from.x)))
-    }
-  }
-
-  stop
 }

@@ -7,6 +7,7 @@ import ../rules/wreck { Wreck, hold_count, rail_y }
 import ./aim { paint_aim }
 import ./air { paint_bubbles, paint_pool, paint_ripples }
 import ./brush { Pen, at }
+import ./current { paint_current }
 import ./dolphin { paint_dolphin }
 import ./hull { paint_hold, paint_hull, paint_mast_stump }
 import ./markers { paint_hold_markers, paint_pocket_markers }
@@ -25,6 +26,7 @@ pub fn paint_picture(pen: Pen, scene: Scene) {
   paint_sky(pen)
   paint_water(pen, poses.seconds)
   paint_seabed(pen)
+  for current in dive.sea.currents { paint_current(pen, current, poses.seconds) }
   paint_boat(pen, scene)
   paint_reef(pen, scene)
   paint_swimmer(pen, scene)

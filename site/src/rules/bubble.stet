@@ -1,4 +1,5 @@
 // How one loose unit of air moves in one tick. Nothing here changes a count.
+import ./current { Current, drift_at }
 import ./pocket { Pocket }
 import ./space { Point, Side, sea_width, surface_y }
 
@@ -21,10 +22,10 @@ pub data Bubble { at: Point, motion: Motion }
 
 pub type Move = goes_on(Bubble) | enters(pocket: Int) | surfaces
 
-pub fn Bubble.next_move(self, pockets: [Pocket]) -> Move {
+pub fn Bubble.next_move(self, pockets: [Pocket], currents: [Current]) -> Move {
   match @motion {
     :thrown(from, to, age) => :goes_on(fly(from, to, age + 1))
-    :rising => rise(@at, pockets)
+    :rising => rise(@at, pockets, currents)
     :sliding(index) => slide(@at, pockets[index], index)
     :spilling(past) => :goes_on(spill(@at, past))
   }
@@ -56,8 +57,8 @@ fn fly(from: Point, to: Point, age: Int) -> Bubble {
   Bubble { at, motion: :thrown(from, to, age) }
 }
 
-fn rise(from: Point, pockets: [Pocket]) -> Move {
-  to = Point { ..from, y: from.y - rising_speed }
+fn rise(from: Point, pockets: [Pocket], currents: [Current]) -> Move {
+  to = Point { x: from.x + drift_at(from, currents), y: from.y - rising_speed }
   for index, pocket in pockets {
     if not pocket.arch.spans(to.x) or to.y < pocket.arch.top_at(to.x) { continue }
     if to.y <= pocket.underside_at(to.x) { return :goes_on(sliding_at(to.x, pocket, index)) }

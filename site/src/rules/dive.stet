@@ -28,7 +28,7 @@ pub type Dive {
 pub fn Dive.new(wreck: Wreck) -> Dive {
   claim result.puffs.is_empty() and result.load == wreck.load
 
-  sea = Sea(wreck.pockets())
+  sea = Sea(wreck.pockets(), currents: wreck.currents)
   old_air = sea.total
   Dive { sea, load: wreck.load, dolphin: wreck.dolphin, old_air }
 }

@@ -1,10 +1,12 @@
 // The sea keeps count of all its air.
 import ./bubble { Bubble, leaving, pouring }
+import ./current { Current }
 import ./pocket { Pocket }
 import ./space { Point }
 
 pub type Sea {
   pub readonly pockets: List<Pocket>,
+  pub readonly currents: List<Current>,
   // Each bubble is one rising unit.
   pub readonly bubbles: List<Bubble> = [],
   pub readonly lost: Int = 0,
@@ -22,11 +24,11 @@ pub type Event =
   | tipped(pocket: Int)
   | surfaced(at: Point)
 
-pub fn Sea.new(take pockets: List<Pocket>) -> Sea {
+pub fn Sea.new(take pockets: List<Pocket>, take currents: List<Current> = []) -> Sea {
   claim result.pockets == pockets and result.is_still() and result.lost == 0
 
   total = pockets.sum(pocket => pocket.held)
-  Sea { pockets, total }
+  Sea { pockets, currents, total }
 }
 
 pub fn Sea.rising(self) -> Int { @bubbles.size }
@@ -34,6 +36,18 @@ pub fn Sea.rising(self) -> Int { @bubbles.size }
 pub fn Sea.trapped(self) -> Int { @pockets.sum(pocket => pocket.held) }
 
 pub fn Sea.is_still(self) -> Bool { @bubbles.is_empty() }
+
+// The way that air would rise from here, up to the first thing that it meets.
+pub fn Sea.way_up(self, from: Point) -> List<Point> {
+  var way: List<Point> = [from], bubble = Bubble { at: from, motion: :rising }
+  while bubble.motion == :rising {
+    :goes_on(moved) = bubble.next_move(@pockets, @currents) else break
+    way.push(moved.at)
+    bubble = moved
+  }
+
+  way
+}
 
 pub fn Sea.release(edit self, bubbles: [Bubble]) {
   claim @total == old @total + bubbles.size
@@ -55,7 +69,7 @@ pub fn Sea.tick(edit self) -> List<Event> {
       == @bubbles.size - done + loose.size + @pockets.sum(pocket => pocket.held) + @lost
     invariant @lost >= old @lost and @pockets.size == old @pockets.size
 
-    match bubble.next_move(@pockets) {
+    match bubble.next_move(@pockets, @currents) {
       :goes_on(moved) => loose.push(moved)
       :enters(index) => events.push(enter(edit @pockets[index], index, bubble.at, edit loose))
       :surfaces => {

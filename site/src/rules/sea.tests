@@ -61,3 +61,19 @@ test "one unit can tip a shell, whose load tips the next" {
   settle(edit sea)
   expect held(sea) == [0, 2] and sea.lost == 5
 }
+
+test "a current carries air sideways, along the way that was foretold" {
+  stream = Current {
+    top_left: Point { x: 0, y: 501 },
+    bottom_right: Point { x: 900, y: 560 },
+    toward: :right,
+  }
+
+  var sea = Sea([Pocket(bowl(80, 400)), Pocket(bowl(200, 400))], currents: [stream])
+
+  // The bubble spends 15 ticks in the current.
+  expect sea.way_up(Point { x: 140, y: 700 }).last() == Point { x: 260, y: 400 }
+  release_at(edit sea, 140, 2)
+  settle(edit sea)
+  expect held(sea) == [0, 2]
+}

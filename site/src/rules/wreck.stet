@@ -1,6 +1,7 @@
 // A wreck is one puzzle: an upturned boat, the reef around it and a place for the dolphin.
 import ./arch { Arch }
 import ./boat { Ends }
+import ./current { Current }
 import ./pocket { Pocket }
 import ./space { Point, Side }
 
@@ -23,6 +24,7 @@ pub data Wreck {
   load: Ends,
   dolphin: Point,
   reef: List<Pocket>,
+  currents: List<Current> = [],
 }
 
 // The bow's hold comes first, then the stern's, and then the reef.
