@@ -32,6 +32,9 @@ main {
   color: var(--foam);
 }
 
+h1, h2, h3, p { margin: 0; }
+h2 { font-family: var(--font-heading); }
+
 h1 {
   color: var(--gold);
   font: 600 0.8rem var(--font-sans);
@@ -65,6 +68,8 @@ canvas:focus-visible { outline: 2px solid var(--line); outline-offset: 2px; }
   background: var(--panel);
 }
 
+button { align-items: center; border-color: var(--line); background: #16405f; color: var(--foam); }
+button:hover:enabled { filter: brightness(1.15); }
 button.primary { border: 0; background: var(--gold); color: #2b2003; font-weight: 700; }
 .controls button { min-height: 44px; font-size: 1rem; }
 
@@ -99,6 +104,30 @@ button.primary { border: 0; background: var(--gold); color: #2b2003; font-weight
 .count { display: grid; grid-template-columns: repeat(3, 1fr); margin: 0; text-align: center; }
 .count div { display: block; }
 .count dd { margin: 0; font-size: 1.25rem; font-variant-numeric: tabular-nums; font-weight: 600; }
+
+.second-thoughts { display: grid; grid-template-columns: 1fr 1fr; gap: 8px; }
+.second-thoughts button { min-height: 36px; font-size: 0.88rem; }
+
+.outcome {
+  position: absolute;
+  inset: auto 12px 9%;
+  display: grid;
+  gap: 10px;
+  max-width: 420px;
+  margin-inline: auto;
+  padding: 20px;
+  border-radius: 16px;
+  background: rgb(7 29 51 / 0.93);
+  box-shadow: 0 10px 40px rgb(0 0 0 / 0.4);
+  text-align: center;
+  animation: surface 0.4s backwards;
+}
+
+.outcome.raised { animation-delay: 0.6s; }
+.outcome footer { display: flex; flex-wrap: wrap; justify-content: center; gap: 8px; }
+
+@keyframes surface { from { opacity: 0; translate: 0 16px; } }
+@media (prefers-reduced-motion: reduce) { .outcome { animation: none; } }
 
 @media (max-width: 760px), (max-aspect-ratio: 1/1) {
   main {

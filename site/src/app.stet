@@ -1,5 +1,6 @@
 // A puzzle in which a dolphin raises sunken boats with puffs of air.
 import ./game
+import ./outcome { Outcome }
 import ./panel { AirCount, BoatGauges, Controls }
 import ./stage { Stage }
 
@@ -10,7 +11,7 @@ view Page() {
       <h2>{game.wreck.name}</h2>
       <p class="tip">{game.wreck.tip}</p>
     </header>
-    <div class="stage"><Stage/></div>
+    <div class="stage"><Stage/><Outcome/></div>
     <Controls/>
     <BoatGauges/>
     <AirCount/>

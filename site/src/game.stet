@@ -1,4 +1,5 @@
 // The game that's being played, and all that can change it.
+import extra/undo { History }
 import ./rules/dive { Dive }
 import ./rules/puff { Puff, PuffSize, in_open_water, largest_puff }
 import ./rules/sea { Event }
@@ -11,6 +12,9 @@ const ticks_a_second = 60.0
 pub live wreck = wrecks[0]
 pub var dive = Dive(wrecks[0])
 pub live phase = @dive.phase()
+
+var history = History<Dive>.new()
+pub live can_undo = @history.can_undo()
 
 pub var size: PuffSize = 6
 var aim = first_aim(wrecks[0])
@@ -40,7 +44,21 @@ pub fn nudge_aim(dx: Int, dy: Int) { aim_at(Point { x: @puff.aim.x + dx, y: @puf
 pub fn choose_size(units: Int) { @size = units.clamp(1, largest_puff) }
 
 pub fn blow() {
-  if @dive.blow(@puff) { @aim = in_open_water(@puff.aim) }
+  before = copy @dive
+  if not @dive.blow(@puff) { return }
+  @history.record(before)
+  @aim = in_open_water(@puff.aim)
+}
+
+pub fn undo() {
+  @history.undo(edit @dive)
+  Window.focus("sea")
+}
+
+pub fn restart() {
+  @dive = Dive(@wreck)
+  @history.clear()
+  Window.focus("sea")
 }
 
 // The rules run at one rate on every screen.

@@ -1,5 +1,7 @@
 // The controls and the figures beside the sea.
+import icons { Icon }
 import ./game
+import ./rules/boat { Verdict }
 import ./rules/dive { Dive, breaths_in_a_dive }
 import ./rules/pocket { Pocket }
 import ./rules/puff { largest_puff }
@@ -32,6 +34,14 @@ pub view Controls() {
     <button class="primary" disabled={game.phase != :aiming} on.click={game.blow()}>
       "Puff {game.size.with_noun("unit", "units")}"
     </button>
+    <div class="second-thoughts">
+      <button disabled={not game.can_undo} on.click={game.undo()}>
+        <Icon name={icons.undo_2}/>"Undo"
+      </button>
+      <button disabled={not game.can_undo} on.click={game.restart()}>
+        <Icon name={icons.rotate_ccw}/>"Start over"
+      </button>
+    </div>
   </section>
 }
 
@@ -62,8 +72,11 @@ view Gauge(end: Str, air: Int, load: Int, hold: Pocket) {
 }
 
 fn advice(dive: Dive) -> Text {
-  if dive.phase() == :bubbling { return "The air is on its way…" }
-  match dive.verdict() {
+  if dive.phase() == :bubbling { "The air is on its way…" } else { shortfall(dive.verdict()) }
+}
+
+pub fn shortfall(verdict: Verdict) -> Text {
+  match verdict {
     :too_heavy(short) => "She needs at least {short.with_noun("more unit", "more units")} of air."
     :bow_down => "That's enough air, but her bow is dragging."
     :stern_down => "That's enough air, but her stern is dragging."

@@ -100,7 +100,11 @@ fn animate(canvas: HTMLCanvasElement) {
     last_frame = now
     events = game.advance(seconds)
     poses.follow(game.dive, game.puff.aim, events, seconds)
-    if not Window.matches_media("(prefers-reduced-motion: reduce)") { poses.seconds += seconds }
+    if Window.matches_media("(prefers-reduced-motion: reduce)") {
+      poses.skip_salvage()
+    } else {
+      poses.seconds += seconds
+    }
 
     scale = fit(canvas)
     pen.set_transform(scale, 0, 0, scale, 0, 0)

@@ -2,13 +2,14 @@
 import browser
 import ../rules/arch { Arch }
 import ./air { trace_ceiling }
-import ./brush { Pen, fade, fill_shape, stroke_shape, stroke_with }
+import ./brush { Pen, at, fade, fill_shape, stroke_shape, stroke_with }
 
 const hull = "M-182-3C-166-54-138-86-84-86H122C152-86 161-56 164-2L150 0H-150Z"
 const planks = "M-180-18H170M-180-36H170M-180-54H170"
 const keel = "M-128-78C-112-92-96-94-80-94H138L132-80Z"
 const rudder = "M140-95H172C181-80 177-58 160-44L146-70Z"
 const rail = "M-185-3L-151-2M151-2L166-2"
+const gunwale = "M-185-3H166"
 const mast_stump = "M-5-60H5V8L2 15L-1 9L-5 13Z"
 
 pub fn paint_hull(pen: Pen) {
@@ -42,3 +43,28 @@ pub fn paint_hold(pen: Pen, arch: Arch) {
 }
 
 pub fn paint_mast_stump(pen: Pen) { fill_shape(pen, mast_stump, "#6d3d1f") }
+
+// The rest are painted on a boat that has rolled upright, so they turn the pen over again.
+pub fn paint_name(pen: Pen, name: Str) {
+  stroke_shape(pen, gunwale, "#fbf0d8", 6.0)
+  at(pen, 0.0, -34.0, () => {
+    pen.scale(1, -1)
+    pen.font = "italic 700 23px Georgia, serif"
+    pen.text_align = :center
+    pen.text_baseline = :alphabetic
+    pen.fill_style = "#4a2210"
+    pen.fill_text(name, 0, 0)
+  })
+}
+
+pub fn paint_rigging(pen: Pen, raised: F64, seconds: F64) {
+  flutter = (3.0 * (seconds * 4.0).sin()).to_fixed(1)
+  at(pen, 0.0, 0.0, () => {
+    pen.scale(1, -raised)
+    fill_shape(pen, "M6-142C60-110 104-64 124-16H6Z", "#fffaf0")
+    fill_shape(pen, "M-7-132C-70-96-120-52-160-12Q-70-26-7-12Z", "#ffd166")
+    stroke_shape(pen, "M0 0V-160M0-13H128", "#6d3d1f", 6.0)
+    pen.translate(3, -154)
+    fill_shape(pen, "M0-7Q16 {flutter} 36 {flutter}Q16 3 0 7Z", "#c8483a")
+  })
+}

@@ -6,52 +6,40 @@ import ../rules/puff { Puff }
 import ../rules/wreck { Wreck, hold_count, rail_y }
 import ./aim { paint_aim }
 import ./air { paint_bubbles, paint_pool, paint_ripples }
+import ./boat { paint_boat }
 import ./brush { Pen, at }
 import ./current { paint_current }
 import ./dolphin { paint_dolphin }
-import ./hull { paint_hold, paint_hull, paint_mast_stump }
 import ./markers { paint_hold_markers, paint_pocket_markers }
 import ./poses { PocketPose, Poses }
 import ./pufferfish { paint_pufferfish }
 import ./rock { paint_ledge }
+import ./salvage { Salvage }
 import ./shell { paint_shell }
-import ./water { paint_seabed, paint_sky, paint_water }
+import ./water { paint_seabed, paint_shallows, paint_sky, paint_water }
+
+// The view follows a rising boat this far up, to make room for its sail.
+const view_rise = 170.0
 
 pub data Scene { wreck: read Wreck, dive: read Dive, puff: Puff, poses: read Poses, tag_zoom: F64 }
 
 pub fn paint_picture(pen: Pen, scene: Scene) {
   (dive, poses) = (scene.dive, scene.poses)
+  salvage = Salvage.after(poses.seconds_afloat)
+  pen.translate(0, view_rise * salvage.risen)
   pen.line_cap = :round
   pen.line_join = :round
   paint_sky(pen)
   paint_water(pen, poses.seconds)
   paint_seabed(pen)
   for current in dive.sea.currents { paint_current(pen, current, poses.seconds) }
-  paint_boat(pen, scene)
+  paint_boat(pen, scene, salvage)
+  paint_shallows(pen, poses.seconds)
   paint_reef(pen, scene)
   paint_swimmer(pen, scene)
   if dive.phase() == :aiming { paint_aim(pen, dive, scene.puff, poses.seconds) }
   paint_bubbles(pen, dive.sea.bubbles)
   paint_ripples(pen, poses.ripples)
-}
-
-fn paint_boat(pen: Pen, scene: Scene) {
-  (x, y) = (F64(scene.wreck.mast_x), F64(rail_y))
-  at(pen, x, y, () => {
-    pen.rotate(scene.poses.lean)
-    paint_hull(pen)
-    at(pen, -x, -y, () => paint_holds(pen, scene))
-    paint_mast_stump(pen)
-  })
-}
-
-fn paint_holds(pen: Pen, scene: Scene) {
-  for index, load in [scene.dive.load.bow, scene.dive.load.stern] {
-    hold = scene.dive.sea.pockets[index]
-    paint_hold(pen, hold.arch)
-    paint_pool(pen, hold.arch, scene.poses.pockets[index].waterline, scene.poses.seconds)
-    paint_hold_markers(pen, hold, load, scene.tag_zoom)
-  }
 }
 
 fn paint_reef(pen: Pen, scene: Scene) {

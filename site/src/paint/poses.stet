@@ -4,6 +4,7 @@ import ../rules/dive { Dive }
 import ../rules/pocket { Pocket }
 import ../rules/sea { Event }
 import ../rules/space { Point }
+import ./salvage { salvage_seconds }
 
 pub const ripple_seconds = 0.7
 
@@ -56,6 +57,10 @@ pub fn Poses.follow(edit self, dive: Dive, aim: Point, events: [Event], seconds:
   }
 }
 
+pub fn Poses.skip_salvage(edit self) {
+  if @seconds_afloat > 0.0 { @seconds_afloat = salvage_seconds }
+}
+
 fn Poses.turn_dolphin(edit self, dolphin: Point, aim: Point, share: F64) {
   (across, down) = (F64(aim.x - dolphin.x), F64(aim.y - dolphin.y))
   ease(edit @facing, if across < 0.0 { -1.0 } else { 1.0 }, share)
@@ -65,6 +70,7 @@ fn Poses.turn_dolphin(edit self, dolphin: Point, aim: Point, share: F64) {
 // An empty boat lies flat on its rocks, however its load is stowed.
 fn lean_of(dive: Dive) -> F64 {
   air = dive.air()
+  if dive.phase() == :raised { return 0.0 }
   if air.bow <= dive.load.bow and air.stern <= dive.load.stern { return 0.0 }
   F64(tilt(air, dive.load).clamp(-8, 8)) * lean_per_unit
 }

@@ -13,10 +13,20 @@ pub fn paint_sky(pen: Pen) {
 
 pub fn paint_water(pen: Pen, seconds: F64) {
   trace_waves(pen, seconds)
-  stroke_with(pen, "#f2fdff", 5.0)
   pen.line_to(picture_width, picture_height)
   pen.line_to(0, picture_height)
   pen.fill_style = fade(pen, surface, picture_height, ["#35b8c9", "#1787ab", "#0f5a87", "#0b3560"])
+  pen.fill()
+}
+
+// This goes over the boat, so that whatever is below the waves looks wet.
+pub fn paint_shallows(pen: Pen, seconds: F64) {
+  trace_waves(pen, seconds)
+  stroke_with(pen, "#f2fdff", 3.0)
+  pen.line_to(picture_width, surface + 70.0)
+  pen.line_to(0, surface + 70.0)
+  pen.fill_style =
+    fade(pen, surface, surface + 70.0, ["rgb(70 200 215 / 0.75)", "rgb(53 184 201 / 0)"])
   pen.fill()
 }
 

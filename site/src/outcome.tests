@@ -1,0 +1,43 @@
+import test_tabs { css, wait }
+import ./helpers { click_sea, color, counts, holds, open_game, puff, sea }
+
+with test_tabs
+
+test "a boat with enough air at both ends leaves the seabed and sets its sail" {
+  tab = open_game()
+  puff(tab, 370, 580, 7)
+  expect tab.count(css(".outcome")) == 0
+  puff(tab, 480, 580, 5)
+  wait(4s)
+  expect tab.texts(css(".outcome h2")) == ["Puddle Duck is afloat!"]
+  expect tab.is_visible("You used 2 breaths and 12 units of air.")
+
+  // The view has risen by 170, to show the sail above the waves and open water where the keel was.
+  expect color(tab, 480, 140).r > 240
+  expect color(tab, 450, 182 + 170).b > 150
+}
+
+test "after the fifth breath, the dive can be tried again from the start" {
+  tab = open_game()
+  for _ in 0..5 { puff(tab, 370, 580, 2) }
+  expect tab.texts(css(".outcome p")) == ["She needs at least 2 more units of air."]
+  click_sea(tab, 480, 330)
+  expect counts(tab) == ["0", "11", "0"]
+
+  // The second press of a double click lands on the sea.
+  tab.double_click("Try again")
+  expect counts(tab) == ["0", "1", "0"] and tab.is_visible("5 breaths left")
+  expect tab.is_disabled("Undo") and tab.is_focused(sea())
+}
+
+test "Undo takes back one breath at a time, even one that's still rising" {
+  tab = open_game()
+  puff(tab, 370, 580, 3)
+  click_sea(tab, 250, 580)
+  wait(1s)
+  tab.click("Undo")
+  wait(5s)
+  expect counts(tab) == ["0", "4", "0"] and tab.is_visible("4 breaths left")
+  tab.click("Undo")
+  expect holds(tab) == ["0", "0"] and tab.is_disabled("Undo")
+}
