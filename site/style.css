@@ -117,7 +117,7 @@ button.primary { border: 0; background: var(--gold); color: #2b2003; font-weight
   margin-inline: auto;
   padding: 20px;
   border-radius: 16px;
-  background: rgb(7 29 51 / 0.93);
+  background: var(--deep);
   box-shadow: 0 10px 40px rgb(0 0 0 / 0.4);
   text-align: center;
   animation: surface 0.4s backwards;

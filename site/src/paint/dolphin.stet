@@ -1,6 +1,10 @@
 // The dolphin. Its outlines are measured from the tip of its beak, with the dolphin facing right.
 import browser
+import math { pi, tau }
+import ../rules/space { sea_width, surface_y }
 import ./brush { Pen, at, disc, fade, fill_shape, stroke_shape }
+import ./picture { Scene }
+import ./salvage { Salvage }
 
 const body = "M0 0C-2-4-10-5-17-6C-20-18-34-23-52-23C-80-23-104-10-124-1V5C-100 8-80 17-54 16"
   + "C-36 15-24 9-15 6C-8 5-1 4 0 0Z"
@@ -13,7 +17,27 @@ const flukes = "M6-3C-6-6-10-16-24-18C-20-10-18-4-14 0C-18 4-20 10-24 17C-10 15-
 const flipper = "M4-1C0 10-8 18-19 20C-15 12-12 6-11 0Z"
 const smile = "M-2 1C-10 2-18 3-24-1"
 
-pub fn paint_dolphin(pen: Pen, seconds: F64) {
+const half_length = 70.0
+
+// The dolphin points along its aim, and follows a raised boat up to turn somersaults beside it.
+pub fn paint_swimmer(pen: Pen, scene: Scene, salvage: Salvage) {
+  (beak, poses, joy) = (scene.dive.dolphin, scene.poses, salvage.risen)
+  pitch = poses.pitch + 0.03 * (poses.seconds * 1.3).sin()
+  side = if scene.wreck.mast_x < sea_width / 2 { 1.0 } else { -1.0 }
+  turn = (max(0.0, poses.seconds_afloat - 2.0) * 1.7).floor_mod(tau)
+  leap_x = F64(scene.wreck.mast_x) + side * (300.0 + 60.0 * turn.cos())
+  leap_y = F64(surface_y) + 35.0 - 105.0 * turn.sin()
+  at(pen, mix(F64(beak.x), leap_x, joy), mix(F64(beak.y), leap_y, joy), () => {
+    pen.scale(mix(poses.facing, -side, min(1.0, joy * 5.0)), 1)
+    pen.rotate(mix(pitch, turn - pi / 2.0, joy))
+    pen.translate(half_length * joy, 0)
+    paint_dolphin(pen, poses.seconds)
+  })
+}
+
+fn mix(from: F64, to: F64, share: F64) -> F64 { from + (to - from) * share }
+
+fn paint_dolphin(pen: Pen, seconds: F64) {
   stroke = (seconds * 2.6).sin()
   fill_shape(pen, back_fin, "#7d9fc4")
   at(pen, -121.0, 2.0, () => {

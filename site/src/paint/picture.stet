@@ -9,14 +9,17 @@ import ./air { paint_bubbles, paint_pool, paint_ripples }
 import ./boat { paint_boat }
 import ./brush { Pen, at }
 import ./current { paint_current }
-import ./dolphin { paint_dolphin }
+import ./distance { paint_distance, paint_perch, paint_support }
+import ./dolphin { paint_swimmer }
 import ./markers { paint_hold_markers, paint_pocket_markers }
+import ./plants { paint_kelp, paint_ledge_life, paint_seabed_life }
 import ./poses { PocketPose, Poses }
 import ./pufferfish { paint_pufferfish }
 import ./rock { paint_ledge }
 import ./salvage { Salvage }
 import ./shell { paint_shell }
-import ./water { paint_seabed, paint_shallows, paint_sky, paint_water }
+import ./sky { paint_sky }
+import ./water { paint_seabed, paint_shallows, paint_water }
 
 // The view follows a rising boat this far up, to make room for its sail.
 const view_rise = 170.0
@@ -29,17 +32,27 @@ pub fn paint_picture(pen: Pen, scene: Scene) {
   pen.translate(0, view_rise * salvage.risen)
   pen.line_cap = :round
   pen.line_join = :round
-  paint_sky(pen)
-  paint_water(pen, poses.seconds)
-  paint_seabed(pen)
+  paint_backdrop(pen, scene)
   for current in dive.sea.currents { paint_current(pen, current, poses.seconds) }
   paint_boat(pen, scene, salvage)
-  paint_shallows(pen, poses.seconds)
   paint_reef(pen, scene)
-  paint_swimmer(pen, scene)
+  paint_swimmer(pen, scene, salvage)
+  paint_shallows(pen, poses.seconds)
   if dive.phase() == :aiming { paint_aim(pen, dive, scene.puff, poses.seconds) }
   paint_bubbles(pen, dive.sea.bubbles)
   paint_ripples(pen, poses.ripples)
+}
+
+fn paint_backdrop(pen: Pen, scene: Scene) {
+  (wreck, seconds) = (scene.wreck, scene.poses.seconds)
+  paint_sky(pen, seconds)
+  paint_water(pen, seconds)
+  paint_distance(pen, wreck.mast_x + wreck.dolphin.x, seconds)
+  paint_perch(pen, wreck.mast_x)
+  for pocket in wreck.reef { paint_support(pen, pocket.arch) }
+  paint_kelp(pen, seconds)
+  paint_seabed(pen)
+  paint_seabed_life(pen, wreck.mast_x, seconds)
 }
 
 fn paint_reef(pen: Pen, scene: Scene) {
@@ -58,17 +71,9 @@ fn paint_pocket(pen: Pen, pocket: Pocket, pose: PocketPose, seconds: F64) {
   }
 
   paint_pool(pen, pocket.arch, pose.waterline, seconds)
+  paint_ledge_life(pen, pocket.arch, seconds)
   paint_ledge(pen, pocket.arch)
   if pocket.kind is :guarded(side, _) {
     paint_pufferfish(pen, pocket.arch.lip(side), side, pose.fish_swell, seconds)
   }
-}
-
-fn paint_swimmer(pen: Pen, scene: Scene) {
-  (beak, poses) = (scene.dive.dolphin, scene.poses)
-  at(pen, F64(beak.x), F64(beak.y), () => {
-    pen.scale(poses.facing, 1)
-    pen.rotate(poses.pitch + 0.03 * (poses.seconds * 1.3).sin())
-    paint_dolphin(pen, poses.seconds)
-  })
 }

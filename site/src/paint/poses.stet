@@ -57,6 +57,7 @@ pub fn Poses.follow(edit self, dive: Dive, aim: Point, events: [Event], seconds:
   }
 }
 
+// This holds a raised boat and the dolphin still, at the end of the rise.
 pub fn Poses.skip_salvage(edit self) {
   if @seconds_afloat > 0.0 { @seconds_afloat = salvage_seconds }
 }

@@ -1,15 +1,10 @@
-// The sky, the water and the seabed.
+// The water and the seabed.
 import browser
 import ../rules/space { seabed_y, surface_y }
 import ./brush { Pen, disc, fade, picture_height, picture_width, scatter, stroke_with }
 
 const surface = F64(surface_y)
 const seabed = F64(seabed_y)
-
-pub fn paint_sky(pen: Pen) {
-  pen.fill_style = fade(pen, -220.0, surface, ["#6db9e8", "#bfe6f2", "#ffedc9"])
-  pen.fill_rect(0, -220, picture_width, 310)
-}
 
 pub fn paint_water(pen: Pen, seconds: F64) {
   trace_waves(pen, seconds)
