@@ -23,7 +23,7 @@ main {
   --side: 320px;
   display: grid;
   grid-template-columns: minmax(0, calc((100dvh - 32px) * 900 / 760)) var(--side);
-  grid-template-rows: repeat(4, auto) 1fr;
+  grid-template-rows: repeat(5, auto) 1fr;
   gap: 12px 22px;
   place-content: center;
   min-height: 100dvh;
@@ -107,6 +107,10 @@ button.primary { border: 0; background: var(--gold); color: #2b2003; font-weight
 
 .second-thoughts { display: grid; grid-template-columns: 1fr 1fr; gap: 8px; }
 .second-thoughts button { min-height: 36px; font-size: 0.88rem; }
+
+.chart { display: grid; grid-template-columns: repeat(9, 1fr); gap: 4px; }
+.chart button { min-width: 0; min-height: 42px; padding: 0; }
+.chart [aria-current="true"] { border-color: var(--gold); color: var(--gold); }
 
 .outcome {
   position: absolute;

@@ -1,4 +1,5 @@
 // A puzzle in which a dolphin raises sunken boats with puffs of air.
+import ./chart { Chart }
 import ./game
 import ./outcome { Outcome }
 import ./panel { AirCount, BoatGauges, Controls }
@@ -15,5 +16,6 @@ view Page() {
     <Controls/>
     <BoatGauges/>
     <AirCount/>
+    <Chart/>
   </main>
 }

@@ -9,7 +9,8 @@ import ./rules/wrecks { wrecks }
 
 const ticks_a_second = 60.0
 
-pub live wreck = wrecks[0]
+pub var wreck_index = 0
+pub live wreck = wrecks[@wreck_index]
 pub var dive = Dive(wrecks[0])
 pub live phase = @dive.phase()
 
@@ -59,6 +60,13 @@ pub fn restart() {
   @dive = Dive(@wreck)
   @history.clear()
   Window.focus("sea")
+}
+
+pub fn visit(index: Int) {
+  if index == @wreck_index { return }
+  @wreck_index = index
+  aim_at(first_aim(@wreck))
+  restart()
 }
 
 // The rules run at one rate on every screen.

@@ -90,7 +90,7 @@ fn press_key(event: KeyEvent) {
 
 fn animate(canvas: HTMLCanvasElement) {
   pen = canvas.get_context("2d") else return
-  var poses = Poses(game.dive)
+  var poses = Poses(game.dive), posed_wreck = game.wreck_index
   var last_frame = await Window.next_frame()
   loop {
     now = await Window.next_frame()
@@ -98,6 +98,10 @@ fn animate(canvas: HTMLCanvasElement) {
     // A hidden tab gets no frames, so a long gap counts as a short one.
     seconds = min(now - last_frame, longest_frame_ms) / 1000.0
     last_frame = now
+    if posed_wreck != game.wreck_index {
+      (poses, posed_wreck) = (Poses(game.dive), game.wreck_index)
+    }
+
     events = game.advance(seconds)
     poses.follow(game.dive, game.puff.aim, events, seconds)
     if Window.matches_media("(prefers-reduced-motion: reduce)") {

@@ -1,6 +1,7 @@
 // The numbers and arrows that let a player work a puzzle out.
 import browser
 import ../rules/pocket { Pocket }
+import ../rules/space { Side }
 import ./brush { Pen, at, stroke_shape, stroke_with }
 
 const overflow_arrow = "M-2 8C10 10 13 2 13-14M8-9L13-16L18-9"
@@ -24,7 +25,11 @@ pub fn paint_tag(pen: Pen, text: Str, x: Int, y: Int, color: Str, zoom: F64) {
 
 // Shows how full a pocket is, how far it can fill and where it will overflow.
 pub fn paint_pocket_markers(pen: Pen, pocket: Pocket, zoom: F64) {
-  paint_outlet(pen, pocket)
+  paint_outlet(pen, pocket, pocket.outlet(), 0.8)
+  if pocket.arch.left.y == pocket.arch.right.y {
+    paint_outlet(pen, pocket, pocket.outlet().opposite(), 0.4)
+  }
+
   capacity = pocket.capacity()
   if capacity == 0 { return }
   if pocket.held < capacity { paint_brim(pen, pocket) }
@@ -41,12 +46,11 @@ pub fn paint_hold_markers(pen: Pen, hold: Pocket, load: Int, zoom: F64) {
   paint_tag(pen, "air {hold.held}", middle, hold.brim() + 12, color, zoom)
 }
 
-fn paint_outlet(pen: Pen, pocket: Pocket) {
-  side = pocket.outlet()
+fn paint_outlet(pen: Pen, pocket: Pocket, side: Side, opacity: F64) {
   lip = pocket.arch.lip(side)
   at(pen, F64(lip.x), F64(lip.y), () => {
     pen.scale(side.direction, 1)
-    stroke_shape(pen, overflow_arrow, "rgb(234 249 255 / 0.75)", 2.0)
+    stroke_shape(pen, overflow_arrow, "rgb(234 249 255 / {opacity})", 2.0)
   })
 }
 

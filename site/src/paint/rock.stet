@@ -6,7 +6,7 @@ import ./brush { Pen, disc, scatter, stroke_with }
 
 pub fn paint_ledge(pen: Pen, arch: Arch) {
   trace_body(pen, arch)
-  pen.fill_style = "#4b4166"
+  pen.fill_style = "#6f5b85"
   pen.fill()
 
   pen.save()
@@ -14,10 +14,10 @@ pub fn paint_ledge(pen: Pen, arch: Arch) {
   paint_grain(pen, arch)
   pen.begin_path()
   trace_ceiling(pen, arch)
-  stroke_with(pen, "#2c2748", 11.0)
+  stroke_with(pen, "#3d3158", 11.0)
   pen.begin_path()
   trace_top(pen, arch)
-  stroke_with(pen, "#6c6088", 20.0)
+  stroke_with(pen, "#927ea6", 20.0)
   pen.restore()
 
   pen.begin_path()
@@ -51,7 +51,7 @@ fn trace_top(pen: Pen, arch: Arch) {
 fn paint_grain(pen: Pen, arch: Arch) {
   for x in arch.left.x..arch.right.x by 9 {
     (top, bottom) = (F64(arch.top_at(x)), F64(arch.ceiling_at(x)))
-    color = if x % 2 == 0 { "#5a4f78" } else { "#3d3558" }
+    color = if x % 2 == 0 { "#83709a" } else { "#594970" }
     disc(pen, F64(x), top + (bottom - top) * scatter(x), 1.5 + 3.0 * scatter(x + 1), color)
   }
 }

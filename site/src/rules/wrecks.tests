@@ -1,0 +1,57 @@
+import ./bubble { leaving }
+import ./dive { Dive }
+import ./helpers { played, puff_at, quick_solutions, thrifty_solutions }
+import ./puff { PuffSize }
+import ./space { sea_width, seabed_y, surface_y }
+import ./wreck { hold_count, rail_y }
+
+test "every wreck can be raised, and none floats by itself" {
+  index = each(0..wrecks.size)
+  expect Dive(wrecks[index]).phase() == :aiming
+  expect played(wrecks[index], quick_solutions[index]).phase() == :raised
+  expect played(wrecks[index], thrifty_solutions[index]).phase() == :raised
+}
+
+test "no rock is in the way of a rising boat" {
+  wreck = wrecks[each(0..wrecks.size)]
+  for pocket in wreck.reef { expect pocket.arch.top_at(pocket.arch.crown.x) > rail_y + 10 }
+}
+
+// Air that went round in a loop would never settle, and the dive would never go on.
+test "whichever lip air can leave by, it next meets a higher pocket or the surface" {
+  sea = Dive(wrecks[each(0..wrecks.size)]).sea
+  for index, pocket in sea.pockets {
+    has_two_outlets = pocket.kind is :guarded(_, _) or pocket.arch.left.y == pocket.arch.right.y
+    for side in Side.all {
+      if side != pocket.outlet() and not has_two_outlets { continue }
+      :spilling(past) = leaving(pocket, side, pocket.arch.crown).motion else panic("it's spilling")
+      end = sea.way_up(past).last() else past
+      met = sea.pockets.filter(
+        other => other.arch.spans(end.x) and other.underside_at(end.x) == end.y
+      )
+      expect end.y < surface_y + 8 or (index >= hold_count and met.size == 1)
+      expect met.all(other => other.arch.crown.y < pocket.arch.crown.y)
+    }
+  }
+}
+
+type WreckIndex = Int where 0 <= it < 9
+type AimX = Int where 0 <= it <= sea_width
+type AimY = Int where 0 <= it <= seabed_y
+
+test "a bubble is never inside rock or outside the sea" (
+  index: WreckIndex,
+  puffs: [(AimX, AimY, PuffSize); 3],
+) {
+  var dive = Dive(wrecks[index])
+  for (x, y, size) in puffs {
+    _ = dive.blow(puff_at(x, y, size))
+    while dive.phase() == :bubbling {
+      _ = dive.tick()
+      for bubble in dive.sea.bubbles {
+        expect bubble.at.is_in_sea()
+        expect not dive.sea.pockets.any(pocket => pocket.arch.is_within(0, bubble.at))
+      }
+    }
+  }
+}
