@@ -108,8 +108,17 @@ button.primary { border: 0; background: var(--gold); color: #2b2003; font-weight
 .second-thoughts { display: grid; grid-template-columns: 1fr 1fr; gap: 8px; }
 .second-thoughts button { min-height: 36px; font-size: 0.88rem; }
 
+.progress { display: grid; gap: 10px; }
+.goals { display: flex; justify-content: center; gap: 14px; margin: 0; padding: 0; list-style: none; }
+.goals li { display: flex; align-items: center; gap: 5px; margin: 0; color: var(--mist); font-size: 0.84rem; }
+.goals li.won { color: var(--foam); }
+.pearl { width: var(--pearl, 14px); aspect-ratio: 1; border: 1px solid #5d86a3; border-radius: 50%; }
+.pearl.won { border: 0; background: radial-gradient(circle at 35% 30%, #fff 15%, #ffdfe9 55%, #c9a6d6); }
+.finale { color: var(--gold); }
+
 .chart { display: grid; grid-template-columns: repeat(9, 1fr); gap: 4px; }
-.chart button { min-width: 0; min-height: 42px; padding: 0; }
+.chart button { flex-direction: column; gap: 2px; min-width: 0; min-height: 42px; padding: 0; }
+.chart span { display: flex; gap: 2px; --pearl: 7px; }
 .chart [aria-current="true"] { border-color: var(--gold); color: var(--gold); }
 
 .outcome {

@@ -1,5 +1,5 @@
 // A puzzle in which a dolphin raises sunken boats with puffs of air.
-import ./chart { Chart }
+import ./chart { Chart, Goals }
 import ./game
 import ./outcome { Outcome }
 import ./panel { AirCount, BoatGauges, Controls }
@@ -16,6 +16,6 @@ view Page() {
     <Controls/>
     <BoatGauges/>
     <AirCount/>
-    <Chart/>
+    <footer class="progress"><Goals/><Chart/></footer>
   </main>
 }

@@ -1,5 +1,6 @@
-import test_tabs { css, wait }
+import test_tabs { css, open_tab, wait }
 import ./helpers { click_sea, counts, open_game, puff }
+import ./rules/solutions { quick_solutions }
 
 with test_tabs
 
@@ -20,4 +21,44 @@ test "choosing the wreck that's open keeps its dive" {
   puff(tab, 370, 580, 3)
   tab.click("Puddle Duck")
   expect tab.is_visible("4 breaths left")
+}
+
+test "pearls are won by the dive's own figures, and are still there after a reload" {
+  tab = open_game()
+  puff(tab, 370, 580, 7)
+  puff(tab, 480, 580, 6)
+  wait(2s)
+  expect tab.texts(css(".outcome li.won")) == ["Raise her", "in 2 breaths"]
+
+  tab.reload()
+  expect tab.texts(css("header h2")) == ["Marigold"] and tab.count(css(".goals li.won")) == 0
+  expect tab.attribute("Puddle Duck", "title") == "Puddle Duck: 2 of 3 pearls"
+  expect tab.count(css(".chart .won")) == 2
+}
+
+test "a dive that runs out of breath wins nothing" {
+  tab = open_game()
+  for _ in 0..5 { puff(tab, 370, 580, 1) }
+  expect tab.is_visible("Out of breath") and tab.count(css(".pearl.won")) == 0
+}
+
+test "a logbook that can't be read is treated as empty" {
+  tab = open_tab("/")
+  tab.store(:local, "logbook", "seaweed")
+  tab.reload()
+  expect tab.texts(css("header h2")) == ["Puddle Duck"] and tab.count(css(".pearl.won")) == 0
+}
+
+test "the whole fleet can be raised with the mouse" {
+  set_time_limit(4m)
+  tab = open_game()
+  for index, solution in quick_solutions {
+    if index > 0 { tab.click("Next wreck") }
+    for (x, y, size) in solution { puff(tab, x, y, size) }
+    wait(1s)
+  }
+
+  // Marigold, Wandering Star and Domino each take another way to earn the pearl for air.
+  expect tab.texts(css(".finale")) == ["The whole fleet is up, and you have 24 of 27 pearls."]
+  expect not tab.is_visible("Next wreck")
 }

@@ -1,6 +1,8 @@
 // The game that's being played, and all that can change it.
+import storage
 import extra/undo { History }
 import ./rules/dive { Dive }
+import ./rules/logbook { Logbook }
 import ./rules/puff { Puff, PuffSize, in_open_water, largest_puff }
 import ./rules/sea { Event }
 import ./rules/space { Point }
@@ -9,16 +11,19 @@ import ./rules/wrecks { wrecks }
 
 const ticks_a_second = 60.0
 
-pub var wreck_index = 0
+live saved = storage.slot("logbook", Logbook {})
+pub live logbook = @saved.value
+
+pub var wreck_index = @logbook.next_sunk(wrecks, 0) else 0
 pub live wreck = wrecks[@wreck_index]
-pub var dive = Dive(wrecks[0])
+pub var dive = Dive(@wreck)
 pub live phase = @dive.phase()
 
 var history = History<Dive>.new()
 pub live can_undo = @history.can_undo()
 
 pub var size: PuffSize = 6
-var aim = first_aim(wrecks[0])
+var aim = first_aim(@wreck)
 
 // A mouse only borrows the aim, so that it isn't dragged along on the way to a button.
 var hover: Point? = none
@@ -79,5 +84,11 @@ pub fn advance(seconds: F64) -> List<Event> {
     events.append(@dive.tick())
   }
 
+  if @phase == :raised { log_success() }
   events
+}
+
+fn log_success() {
+  (name, effort) = (copy @wreck.name, @dive.effort())
+  @saved.change(it => it.record(name, effort))
 }

@@ -1,6 +1,9 @@
 // The card that ends a dive.
+import ./chart { Goals }
 import ./game
 import ./panel { shortfall }
+import ./rules/logbook { pearls_per_wreck }
+import ./rules/wrecks { wrecks }
 
 pub view Outcome() {
   match game.phase {
@@ -11,15 +14,26 @@ pub view Outcome() {
 }
 
 view Raised() {
-  live puffs = game.dive.puffs
+  live effort = game.dive.effort()
+  live next = game.logbook.next_sunk(wrecks, game.wreck_index)
 
   <section class="outcome raised" aria-label="Outcome">
     <h2>"{game.wreck.name} is afloat!"</h2>
     <p>
-      "You used {@puffs.size.with_noun("breath", "breaths")} and {@puffs.sum().with_noun("unit", "units")} of air."
+      "You used {@effort.breaths.with_noun("breath", "breaths")} and {@effort.air} units of air."
     </p>
+    <Goals/>
+    if @next is none {
+      <p class="finale">
+        "The whole fleet is up, and you have {game.logbook.pearl_count(wrecks)} of "
+        "{wrecks.size * pearls_per_wreck} pearls."
+      </p>
+    }
     <footer>
-      <button class="primary" autofocus on.click={game.restart()}>"Dive again"</button>
+      <button autofocus={@next is none} on.click={game.restart()}>"Dive again"</button>
+      if @next is some(index) {
+        <button class="primary" autofocus on.click={game.visit(index)}>"Next wreck"</button>
+      }
     </footer>
   </section>
 }

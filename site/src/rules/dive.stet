@@ -3,7 +3,7 @@ import ./boat { Ends, Verdict, judge }
 import ./puff { Puff, largest_puff }
 import ./sea { Event, Sea }
 import ./space { Point }
-import ./wreck { Wreck }
+import ./wreck { Effort, Wreck }
 
 pub const breaths_in_a_dive = 5
 
@@ -39,6 +39,8 @@ pub fn Dive.air(self) -> Ends {
 }
 
 pub fn Dive.verdict(self) -> Verdict { judge(@air(), @load) }
+
+pub fn Dive.effort(self) -> Effort { Effort { breaths: @puffs.size, air: @puffs.sum() } }
 
 pub fn Dive.breaths_left(self) -> Int { breaths_in_a_dive - @puffs.size }
 

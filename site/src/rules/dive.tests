@@ -4,7 +4,15 @@ import ./pocket { Pocket }
 
 fn new_dive(reef: List<Pocket> = []) -> Dive {
   dolphin = Point { x: 450, y: 640 }
-  Dive(Wreck { name: "", tip: "", mast_x: 450, load: Ends { bow: 5, stern: 5 }, dolphin, reef })
+  Dive(Wreck {
+    name: "",
+    tip: "",
+    mast_x: 450,
+    load: Ends { bow: 5, stern: 5 },
+    par: Effort { breaths: 2, air: 11 },
+    dolphin,
+    reef,
+  })
 }
 
 fn under_bow(size: Int) -> Puff { puff_at(380, 600, size) }

@@ -1,4 +1,5 @@
 // A wreck is one puzzle: an upturned boat, the reef around it and a place for the dolphin.
+import json { Json }
 import ./arch { Arch }
 import ./boat { Ends }
 import ./current { Current }
@@ -16,12 +17,18 @@ pub const rail_y = 270
 // The stump of the mast hangs below the rail, so a full hold spills outward.
 const mast_stump = 10
 
+// What a dive cost: its breaths, and the units of air in them.
+pub data Effort { breaths: Int, air: Int }
+Effort is Json
+
 pub data Wreck {
   name: Text,
   tip: Text,
   // The x of the mast. The bow is to its left, and the stern to its right.
   mast_x: Int,
   load: Ends,
+  // Matching either of these earns a pearl.
+  par: Effort,
   dolphin: Point,
   reef: List<Pocket>,
   currents: List<Current> = [],

@@ -5,7 +5,7 @@ import ./boat { Ends }
 import ./current { Current }
 import ./pocket { Pocket }
 import ./space { Point, Side }
-import ./wreck { Wreck }
+import ./wreck { Effort, Wreck }
 
 pub const wrecks: List<Wreck> = [
   Wreck {
@@ -13,6 +13,7 @@ pub const wrecks: List<Wreck> = [
     tip: "Send air up under both ends of the boat. A ledge has to fill before it spills any.",
     mast_x: 450,
     load: Ends { bow: 6, stern: 5 },
+    par: Effort { breaths: 2, air: 12 },
     dolphin: point((440, 630)),
     reef: [ledge((510, 470), (580, 440), (670, 500), held: 1)],
   },
@@ -21,6 +22,7 @@ pub const wrecks: List<Wreck> = [
     tip: "Big puffs don't carry far, so let the rock do the carrying. Follow the arrows.",
     mast_x: 620,
     load: Ends { bow: 10, stern: 8 },
+    par: Effort { breaths: 3, air: 25 },
     dolphin: point((160, 635)),
     reef: [
       ledge((70, 530), (150, 465), (230, 490), held: 3),
@@ -35,6 +37,7 @@ pub const wrecks: List<Wreck> = [
     tip: "Two lips at the same height take turns. But her cargo has slid into the bow.",
     mast_x: 480,
     load: Ends { bow: 14, stern: 7 },
+    par: Effort { breaths: 3, air: 29 },
     dolphin: point((480, 640)),
     reef: [
       ledge((405, 430), (480, 395), (555, 430), held: 5),
@@ -48,6 +51,7 @@ pub const wrecks: List<Wreck> = [
     tip: "A shell keeps everything until it's full, and then tips the whole load at once.",
     mast_x: 430,
     load: Ends { bow: 11, stern: 15 },
+    par: Effort { breaths: 3, air: 22 },
     dolphin: point((430, 635)),
     reef: [
       shell((295, 472), (360, 440), (424, 490), held: 4),
@@ -59,6 +63,7 @@ pub const wrecks: List<Wreck> = [
     tip: "A current sweeps air sideways. The deeper you puff in it, the farther the air goes.",
     mast_x: 630,
     load: Ends { bow: 12, stern: 13 },
+    par: Effort { breaths: 4, air: 30 },
     dolphin: point((190, 640)),
     reef: [
       ledge((170, 420), (245, 385), (330, 445), held: 2),
@@ -72,6 +77,7 @@ pub const wrecks: List<Wreck> = [
     tip: "A swollen pufferfish closes its lip. It swells or shrinks after every breath.",
     mast_x: 420,
     load: Ends { bow: 14, stern: 10 },
+    par: Effort { breaths: 4, air: 33 },
     dolphin: point((420, 640)),
     reef: [
       guarded((345, 405), (415, 385), (495, 428), :left, is_puffed: true, held: 3),
@@ -85,6 +91,7 @@ pub const wrecks: List<Wreck> = [
     tip: "These shells have been filling for years. It wouldn't take much.",
     mast_x: 270,
     load: Ends { bow: 13, stern: 14 },
+    par: Effort { breaths: 3, air: 25 },
     dolphin: point((745, 645)),
     reef: [
       shell((650, 542), (710, 515), (775, 565), held: 3),
@@ -100,6 +107,7 @@ pub const wrecks: List<Wreck> = [
     tip: "One sister swells as the other shrinks. The order of your breaths matters.",
     mast_x: 450,
     load: Ends { bow: 17, stern: 12 },
+    par: Effort { breaths: 4, air: 32 },
     dolphin: point((450, 645)),
     reef: [
       guarded((250, 545), (340, 500), (415, 520), :right, is_puffed: true, held: 4),
@@ -114,6 +122,7 @@ pub const wrecks: List<Wreck> = [
     tip: "She's the heaviest of them all. Make the whole reef work for you.",
     mast_x: 560,
     load: Ends { bow: 17, stern: 16 },
+    par: Effort { breaths: 4, air: 30 },
     dolphin: point((170, 650)),
     reef: [
       guarded((130, 532), (200, 512), (275, 556), :left, is_puffed: true, held: 9),

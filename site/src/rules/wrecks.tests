@@ -1,7 +1,8 @@
 import ./bubble { leaving }
 import ./dive { Dive }
-import ./helpers { played, puff_at, quick_solutions, thrifty_solutions }
+import ./helpers { played, puff_at }
 import ./puff { PuffSize }
+import ./solutions { quick_solutions, thrifty_solutions }
 import ./space { sea_width, seabed_y, surface_y }
 import ./wreck { hold_count, rail_y }
 
@@ -11,6 +12,16 @@ test "every wreck can be raised, and none floats by itself" {
   expect played(wrecks[index], quick_solutions[index]).phase() == :raised
   expect played(wrecks[index], thrifty_solutions[index]).phase() == :raised
 }
+
+test "every pearl can be won" {
+  index = each(0..wrecks.size)
+  wreck = wrecks[index]
+  expect played(wreck, quick_solutions[index]).effort().breaths == wreck.par.breaths
+  expect played(wreck, thrifty_solutions[index]).effort().air == wreck.par.air
+}
+
+// The logbook knows a wreck by its name.
+expect Set.of(wrecks.map(wreck => wreck.name)).size == wrecks.size
 
 test "no rock is in the way of a rising boat" {
   wreck = wrecks[each(0..wrecks.size)]
