@@ -46,6 +46,10 @@ h2 { font-size: 1.75rem; line-height: 1.2; }
 h3, .size label, .count dt { color: var(--mist); font: 600 0.82rem var(--font-sans); }
 .tip { margin-top: 4px; color: var(--mist); font-size: 0.92rem; line-height: 1.4; }
 
+main > header { display: flex; flex-wrap: wrap; align-items: center; gap: 0 6px; }
+main > header hgroup { flex: 1; }
+main > header .tip { width: 100%; }
+
 .stage { position: relative; grid-area: 1 / 1 / -1; align-self: start; }
 
 canvas {
@@ -107,6 +111,26 @@ button.primary { border: 0; background: var(--gold); color: #2b2003; font-weight
 
 .second-thoughts { display: grid; grid-template-columns: 1fr 1fr; gap: 8px; }
 .second-thoughts button { min-height: 36px; font-size: 0.88rem; }
+
+.hint {
+  position: absolute;
+  top: 12%;
+  left: 50%;
+  width: max-content;
+  padding: 0.4em 1em;
+  border-radius: 2em;
+  background: rgb(7 29 51 / 0.8);
+  font-size: clamp(0.75rem, 2vw, 1rem);
+  translate: -50% 0;
+  pointer-events: none;
+}
+
+.for-touch { display: none; }
+@media (pointer: coarse) { .for-touch { display: inline; } .for-mouse { display: none; } }
+
+.help[open] { display: grid; gap: 12px; width: min(34rem, 94vw); background: var(--panel); color: var(--foam); }
+.help ul { margin: 0; }
+.help b { color: var(--gold); }
 
 .progress { display: grid; gap: 10px; }
 .goals { display: flex; justify-content: center; gap: 14px; margin: 0; padding: 0; list-style: none; }

@@ -1,21 +1,60 @@
 // A puzzle in which a dolphin raises sunken boats with puffs of air.
+import icons { Icon }
+import widgets/shortcuts
 import ./chart { Chart, Goals }
+import ./commands { Order, commands }
 import ./game
+import ./help { Help }
 import ./outcome { Outcome }
 import ./panel { AirCount, BoatGauges, Controls }
 import ./stage { Stage }
 
+var listener = shortcuts.Listener()
+var is_help_open = false
+
+fn obey(order: Order) {
+  match order {
+    :bigger => game.choose_size(game.size + 1)
+    :smaller => game.choose_size(game.size - 1)
+    :undo => game.undo()
+    :restart => game.restart()
+    :help => @is_help_open = true
+  }
+}
+
 view Page() {
-  <main class="dark">
-    <header>
-      <h1>"Air for the Wreck"</h1>
-      <h2>{game.wreck.name}</h2>
-      <p class="tip">{game.wreck.tip}</p>
-    </header>
-    <div class="stage"><Stage/><Outcome/></div>
+  <main
+    class="dark"
+    on.keydown={if @listener.press(event, commands) is some(order) { obey(order) }}
+  >
+    <Heading/>
+    <div class="stage"><Stage/><FirstHint/><Outcome/></div>
     <Controls/>
     <BoatGauges/>
     <AirCount/>
     <footer class="progress"><Goals/><Chart/></footer>
+    if @is_help_open { <Help on.close={@is_help_open = false}/> }
   </main>
+}
+
+view Heading() {
+  <header>
+    <hgroup>
+      <h1>"Air for the Wreck"</h1>
+      <h2>{game.wreck.name}</h2>
+    </hgroup>
+    <button class="icon" aria-label="How to play" on.click={obey(:help)}>
+      <Icon name={icons.circle_question_mark}/>
+    </button>
+    <p class="tip">{game.wreck.tip}</p>
+  </header>
+}
+
+view FirstHint() {
+  if game.logbook.bests.is_empty() and game.dive.puffs.is_empty() {
+    <p class="hint">
+      <span class="for-mouse">"Point under the boat, and click to puff"</span>
+      <span class="for-touch">"Drag to aim under the boat, then press Puff"</span>
+    </p>
+  }
 }

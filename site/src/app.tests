@@ -25,7 +25,7 @@ test "the page says which end is dragging" {
   tab = open_game()
   puff(tab, 370, 580, 10)
   puff(tab, 480, 580, 3)
-  expect tab.is_visible("That's enough air, but her stern is dragging.")
+  expect tab.is_visible("She's uneven. Her stern needs 4 more.")
   puff(tab, 480, 580, 4)
   expect holds(tab) == ["10", "7"] and tab.is_visible("She floats!")
 }
@@ -46,4 +46,37 @@ test "the boat leans toward the end that's short of air" {
   puff(tab, 370, 580, 10)
   wait(2s)
   expect color(tab, 372, 173).b < 80
+}
+
+test "the page warns when one end is past balancing" {
+  tab = open_game()
+  tab.click("Fair Share")
+
+  // The bow's load is 14 and it has room for 18, so the stern may have 6 to spare over its 7.
+  for _ in 0..3 { puff(tab, 480, 600, 10) }
+  expect holds(tab) == ["14", "13"] and tab.is_visible("She's uneven. Her bow needs 4 more.")
+  puff(tab, 480, 600, 1)
+  expect tab.is_visible("One end has more air than the other could ever balance.")
+}
+
+test "the keys in the help do what it says, but not while it's open" {
+  tab = open_game()
+  for _ in 0..6 { tab.press("x") }
+  tab.press("z")
+  expect tab.is_visible("Puff 9 units")
+  for _ in 0..2 { puff(tab, 370, 580, 1) }
+  tab.press("?")
+  tab.press("r")
+  tab.click("Dive in")
+  tab.press("u")
+  expect tab.is_visible("4 breaths left")
+  tab.press("r")
+  expect tab.is_visible("5 breaths left")
+}
+
+test "a newcomer is told how to puff, until they have" {
+  tab = open_game()
+  expect tab.is_visible("Point under the boat, and click to puff")
+  puff(tab, 370, 580, 1)
+  expect not tab.is_visible("Point under the boat, and click to puff")
 }

@@ -1,7 +1,7 @@
 // The card that ends a dive.
 import ./chart { Goals }
 import ./game
-import ./panel { shortfall }
+import ./panel { advice }
 import ./rules/logbook { pearls_per_wreck }
 import ./rules/wrecks { wrecks }
 
@@ -41,7 +41,7 @@ view Raised() {
 view OutOfBreath() {
   <section class="outcome" aria-label="Outcome">
     <h2>"Out of breath"</h2>
-    <p>{shortfall(game.dive.verdict())}</p>
+    <p>{advice(game.dive)}</p>
     <footer>
       <button on.click={game.undo()}>"Take back the last breath"</button>
       <button class="primary" autofocus on.click={game.restart()}>"Try again"</button>

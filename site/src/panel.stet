@@ -1,9 +1,8 @@
 // The controls and the figures beside the sea.
 import icons { Icon }
 import ./game
-import ./rules/boat { Verdict }
+import ./rules/boat { is_past_balancing }
 import ./rules/dive { Dive, breaths_in_a_dive }
-import ./rules/pocket { Pocket }
 import ./rules/puff { largest_puff }
 
 pub view Controls() {
@@ -48,38 +47,38 @@ pub view Controls() {
 pub view BoatGauges() {
   live air = game.dive.air()
   live load = game.dive.load
+  live room = game.dive.room()
 
   <section class="boat" aria-label="The boat">
     <div class="holds">
-      <Gauge end="Bow" air={@air.bow} load={@load.bow} hold={game.dive.sea.pockets[0]}/>
-      <Gauge end="Stern" air={@air.stern} load={@load.stern} hold={game.dive.sea.pockets[1]}/>
+      <Gauge end="Bow" air={@air.bow} load={@load.bow} room={@room.bow}/>
+      <Gauge end="Stern" air={@air.stern} load={@load.stern} room={@room.stern}/>
     </div>
     <p role="status">{advice(game.dive)}</p>
   </section>
 }
 
-view Gauge(end: Str, air: Int, load: Int, hold: Pocket) {
-  live room = hold.capacity()
-
+view Gauge(end: Str, air: Int, load: Int, room: Int) {
   <div class="gauge" class.afloat={air >= load}>
     <h3>{end}</h3>
     <p><b>"{air}"</b> " air, load {load}"</p>
     <div class="tank">
-      <div class="air" style.width="{air * 100 / @room}%"></div>
-      <div class="load" style.left="{load * 100 / @room}%"></div>
+      <div class="air" style.width="{air * 100 / room}%"></div>
+      <div class="load" style.left="{load * 100 / room}%"></div>
     </div>
   </div>
 }
 
-fn advice(dive: Dive) -> Text {
-  if dive.phase() == :bubbling { "The air is on its way…" } else { shortfall(dive.verdict()) }
-}
+pub fn advice(dive: Dive) -> Text {
+  if dive.phase() == :bubbling { return "The air is on its way…" }
+  if is_past_balancing(dive.air(), dive.load, dive.room()) {
+    return "One end has more air than the other could ever balance."
+  }
 
-pub fn shortfall(verdict: Verdict) -> Text {
-  match verdict {
+  match dive.verdict() {
     :too_heavy(short) => "She needs at least {short.with_noun("more unit", "more units")} of air."
-    :bow_down => "That's enough air, but her bow is dragging."
-    :stern_down => "That's enough air, but her stern is dragging."
+    :bow_down(short) => "She's uneven. Her bow needs {short} more."
+    :stern_down(short) => "She's uneven. Her stern needs {short} more."
     :lifts => "She floats!"
   }
 }

@@ -38,6 +38,10 @@ pub fn Dive.air(self) -> Ends {
   Ends { bow: @sea.pockets[0].held, stern: @sea.pockets[1].held }
 }
 
+pub fn Dive.room(self) -> Ends {
+  Ends { bow: @sea.pockets[0].capacity(), stern: @sea.pockets[1].capacity() }
+}
+
 pub fn Dive.verdict(self) -> Verdict { judge(@air(), @load) }
 
 pub fn Dive.effort(self) -> Effort { Effort { breaths: @puffs.size, air: @puffs.sum() } }

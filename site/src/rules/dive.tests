@@ -31,7 +31,7 @@ test "the boat lifts once it has enough air at both ends" {
 test "too much air at one end holds the boat down, until the other is topped up" {
   var dive = new_dive()
   play(edit dive, [under_bow(6), under_stern(10)])
-  expect dive.phase() == :aiming and dive.verdict() == :bow_down
+  expect dive.phase() == :aiming and dive.verdict() == :bow_down(2)
   play(edit dive, [under_bow(2)])
   expect dive.phase() == :raised
 }

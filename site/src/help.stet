@@ -1,0 +1,32 @@
+// How to play.
+import widgets/dialog
+import widgets/shortcuts
+import ./commands { commands }
+import ./rules/boat { greatest_tilt }
+
+pub view Help(on.close) {
+  <dialog.Dialog aria-label="How to play" class="help" on.close={on.close()}>
+    <h2>"How to play"</h2>
+    <p>
+      "Point and click to puff. On a touch screen, drag to aim and then press Puff. The arrow keys "
+      "and Space work too, and the wheel changes the size. A big puff is wider, and doesn't carry as far."
+    </p>
+    <ul>
+      <li>
+        <b>"Pockets "</b>"trap air until they're full, and then overflow at their highest open lip."
+      </li>
+      <li><b>"Shells "</b>"tip their whole load as soon as they're full."</li>
+      <li>
+        <b>"Pufferfish "</b>"close a lip while they're swollen, and change after every breath."
+      </li>
+      <li>
+        <b>"The boat "</b>
+        "lifts once the water is still, if she has more air than load, and neither "
+        "end has over {greatest_tilt} units more to spare than the other."
+      </li>
+      <li><b>"Pearls "</b>"for few breaths and for little air can be won on different dives."</li>
+    </ul>
+    <shortcuts.Sheet commands={commands}/>
+    <button class="primary" on.click={on.close()}>"Dive in"</button>
+  </dialog.Dialog>
+}
