@@ -7,6 +7,7 @@ import ./game
 import ./help { Help }
 import ./outcome { Outcome }
 import ./panel { AirCount, BoatGauges, Controls }
+import ./sound
 import ./stage { Stage }
 
 var listener = shortcuts.Listener()
@@ -18,6 +19,7 @@ fn obey(order: Order) {
     :smaller => game.choose_size(game.size - 1)
     :undo => game.undo()
     :restart => game.restart()
+    :mute => sound.toggle_mute()
     :help => @is_help_open = true
   }
 }
@@ -43,6 +45,14 @@ view Heading() {
       <h1>"Air for the Wreck"</h1>
       <h2>{game.wreck.name}</h2>
     </hgroup>
+    <button
+      class="icon"
+      aria-label="Sound"
+      aria-pressed={not sound.is_muted}
+      on.click={obey(:mute)}
+    >
+      <Icon name={if sound.is_muted { icons.volume_x } else { icons.volume_2 }}/>
+    </button>
     <button class="icon" aria-label="How to play" on.click={obey(:help)}>
       <Icon name={icons.circle_question_mark}/>
     </button>

@@ -80,3 +80,11 @@ test "a newcomer is told how to puff, until they have" {
   puff(tab, 370, 580, 1)
   expect not tab.is_visible("Point under the boat, and click to puff")
 }
+
+test "the sound stays off after a reload" {
+  tab = open_game()
+  expect tab.attribute("Sound", "aria-pressed") == "true"
+  tab.press("m")
+  tab.reload()
+  expect tab.attribute("Sound", "aria-pressed") == "false"
+}

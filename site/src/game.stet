@@ -8,6 +8,7 @@ import ./rules/sea { Event }
 import ./rules/space { Point }
 import ./rules/wreck { Wreck }
 import ./rules/wrecks { wrecks }
+import ./sound
 
 const ticks_a_second = 60.0
 
@@ -54,6 +55,7 @@ pub fn blow() {
   if not @dive.blow(@puff) { return }
   @history.record(before)
   @aim = in_open_water(@puff.aim)
+  sound.play_puff(@size)
 }
 
 pub fn undo() {
@@ -84,11 +86,13 @@ pub fn advance(seconds: F64) -> List<Event> {
     events.append(@dive.tick())
   }
 
-  if @phase == :raised { log_success() }
+  sound.play_events(events)
+  if @phase == :raised { celebrate() }
   events
 }
 
-fn log_success() {
+fn celebrate() {
+  sound.play_fanfare()
   (name, effort) = (copy @wreck.name, @dive.effort())
   @saved.change(it => it.record(name, effort))
 }
