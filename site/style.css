@@ -4,7 +4,7 @@
 
 :root {
   --deep: #071d33;
-  --panel: #0e2e4b;
+  --panel: #0f3454;
   --line: #27506f;
   --foam: #eaf9ff;
   --mist: #a6c8dc;
@@ -14,9 +14,7 @@
   --font-heading: "Iowan Old Style", "Palatino Linotype", Palatino, Georgia, serif;
 }
 
-body {
-  background: radial-gradient(120% 90% at 40% 0, #0d3a5c, var(--deep)) fixed;
-}
+html, body { background: var(--deep); }
 
 /* The sea is as large as the window allows, and the rest stands in a column beside it. */
 main {
@@ -24,11 +22,11 @@ main {
   display: grid;
   grid-template-columns: minmax(0, calc((100dvh - 32px) * 900 / 760)) var(--side);
   grid-template-rows: repeat(5, auto) 1fr;
-  gap: 12px 22px;
+  gap: clamp(10px, 2.4dvh, 24px) 22px;
   place-content: center;
   min-height: 100dvh;
   padding: 16px;
-  background: none;
+  background: radial-gradient(120% 90% at 40% 0, #0d3a5c, var(--deep));
   color: var(--foam);
 }
 
@@ -72,7 +70,7 @@ canvas:focus-visible { outline: 2px solid var(--line); outline-offset: 2px; }
   background: var(--panel);
 }
 
-button { align-items: center; border-color: var(--line); background: #16405f; color: var(--foam); }
+button { align-items: center; border-color: var(--line); background: #1b4a6c; color: var(--foam); }
 button:hover:enabled { filter: brightness(1.15); }
 button.primary { border: 0; background: var(--gold); color: #2b2003; font-weight: 700; }
 .controls button { min-height: 44px; font-size: 1rem; }
@@ -114,13 +112,13 @@ button.primary { border: 0; background: var(--gold); color: #2b2003; font-weight
 
 .hint {
   position: absolute;
-  top: 12%;
+  top: 10.5%;
   left: 50%;
   width: max-content;
   padding: 0.4em 1em;
   border-radius: 2em;
   background: rgb(7 29 51 / 0.8);
-  font-size: clamp(0.75rem, 2vw, 1rem);
+  font-size: clamp(0.7rem, 2.4vmin, 1rem);
   translate: -50% 0;
   pointer-events: none;
 }
@@ -129,6 +127,7 @@ button.primary { border: 0; background: var(--gold); color: #2b2003; font-weight
 @media (pointer: coarse) { .for-touch { display: inline; } .for-mouse { display: none; } }
 
 .help[open] { display: grid; gap: 12px; width: min(34rem, 94vw); background: var(--panel); color: var(--foam); }
+.help p { color: var(--mist); }
 .help ul { margin: 0; }
 .help b { color: var(--gold); }
 
@@ -143,7 +142,7 @@ button.primary { border: 0; background: var(--gold); color: #2b2003; font-weight
 .chart { display: grid; grid-template-columns: repeat(9, 1fr); gap: 4px; }
 .chart button { flex-direction: column; gap: 2px; min-width: 0; min-height: 42px; padding: 0; }
 .chart span { display: flex; gap: 2px; --pearl: 7px; }
-.chart [aria-current="true"] { border-color: var(--gold); color: var(--gold); }
+.chart [aria-current="true"] { box-shadow: inset 0 0 0 2px var(--gold); color: var(--gold); }
 
 .outcome {
   position: absolute;

@@ -24,6 +24,14 @@ fn obey(order: Order) {
   }
 }
 
+action close_help() {
+  skip if running
+
+  @is_help_open = false
+  await next_draw()
+  game.focus_sea()
+}
+
 view Page() {
   <main
     class="dark"
@@ -35,7 +43,7 @@ view Page() {
     <BoatGauges/>
     <AirCount/>
     <footer class="progress"><Goals/><Chart/></footer>
-    if @is_help_open { <Help on.close={@is_help_open = false}/> }
+    if @is_help_open { <Help on.close={close_help()}/> }
   </main>
 }
 

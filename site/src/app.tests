@@ -88,3 +88,39 @@ test "the sound stays off after a reload" {
   tab.reload()
   expect tab.attribute("Sound", "aria-pressed") == "false"
 }
+
+test "a gauge is filled by the air, and marked at the load" {
+  tab = open_game()
+  puff(tab, 370, 580, 9)
+
+  // A hold has room for 18 units.
+  expect tab.attribute(css(".afloat .air"), "style") == "width: 50%;"
+  expect tab.attribute(css(".afloat .load"), "style") == "left: 33%;"
+}
+
+test "a shell gives the boat nothing until it tips" {
+  tab = open_game()
+  tab.click("Oyster Girl")
+  puff(tab, 500, 600, 5)
+  expect holds(tab) == ["0", "0"] and shows_air(tab, 500, 455)
+  puff(tab, 500, 600, 1)
+  wait(1s)
+  expect holds(tab) == ["0", "8"] and not shows_air(tab, 500, 455)
+}
+
+test "the pufferfish is drawn at its lip only while that's closed" {
+  tab = open_game()
+  tab.click("Old Grumble")
+  wait(500ms)
+  expect color(tab, 340, 408).r > 200
+  puff(tab, 420, 600, 5)
+  wait(1s)
+
+  // The pocket had 8 units, and keeps the 4 that fit above the open lip.
+  expect color(tab, 340, 408).r < 120 and holds(tab) == ["4", "0"]
+}
+
+test "random clicking and typing breaks nothing" {
+  tab = open_game()
+  tab.run_random_steps(60)
+}

@@ -56,17 +56,21 @@ pub fn blow() {
   @history.record(before)
   @aim = in_open_water(@puff.aim)
   sound.play_puff(@size)
+  focus_sea()
 }
+
+// The button that was pressed may be disabled or gone now, and the keys belong to the sea.
+pub fn focus_sea() { Window.focus("sea") }
 
 pub fn undo() {
   @history.undo(edit @dive)
-  Window.focus("sea")
+  focus_sea()
 }
 
 pub fn restart() {
   @dive = Dive(@wreck)
   @history.clear()
-  Window.focus("sea")
+  focus_sea()
 }
 
 pub fn visit(index: Int) {

@@ -1,5 +1,5 @@
-import test_tabs { wait }
-import ./helpers { click_sea, counts, holds, on_screen, open_game, point, sea, settle }
+import test_tabs { css, wait }
+import ./helpers { click_sea, color, counts, holds, on_screen, open_game, point, sea, settle }
 
 with test_tabs
 
@@ -54,4 +54,42 @@ test "the wheel changes the puff's size" {
   tab = open_game()
   tab.scroll_by(sea(), 0.0, -100.0)
   expect tab.is_visible("Puff 7 units")
+}
+
+test "the keys go back to the sea after the help, and after the Puff button" {
+  tab = open_game()
+  tab.click("How to play")
+  tab.click("Dive in")
+  wait(500ms)
+  expect tab.is_focused(sea())
+  tab.click("Puff 6 units")
+  expect tab.is_focused(sea())
+}
+
+test "a touch that's interrupted spends nothing" {
+  tab = open_game()
+  tab.finger_down(sea(), on_screen(tab, 370), on_screen(tab, 580))
+  tab.cancel_touch()
+  expect tab.is_visible("5 breaths left")
+}
+
+test "the guide shows a big puff falling short" {
+  tab = open_game()
+  tab.type("Puff size", "9")
+  point(tab, 100, 630)
+  wait(500ms)
+
+  // A puff of 9 carries 250 from the dolphin, which is at an x of 440. Its leftmost unit is 24
+  // beyond.
+  expect color(tab, 166, 630).r > 220 and color(tab, 154, 630).r < 100
+}
+
+test "the page fits a phone, and aiming is scaled to match" {
+  tab = open_game()
+  tab.resize(360, 740, pixel_ratio: 2.0)
+  wait(500ms)
+  expect not tab.overflows_horizontally(css("html"))
+  click_sea(tab, 370, 580)
+  settle(tab)
+  expect holds(tab) == ["6", "0"]
 }

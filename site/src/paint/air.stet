@@ -51,7 +51,7 @@ pub fn paint_bubbles(pen: Pen, bubbles: [Bubble]) {
       :thrown(_, _, age) => paint_bubble(pen, x, y, min(bubble_radius, 2.0 + F64(age)))
 
       // The rules follow the top of a bubble, where it touches a ceiling.
-      else => paint_bubble(pen, x + 2.0 * (y / 17.0 + x).sin(), y + 5.0, bubble_radius)
+      else => paint_bubble(pen, x + 3.0 * (y / 13.0 + x).sin(), y + 5.0, bubble_radius)
     }
   }
 }

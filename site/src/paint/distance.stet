@@ -76,7 +76,7 @@ pub fn paint_support(pen: Pen, arch: Arch) {
   paint_stack(
     pen,
     F64(x),
-    F64(arch.top_at(x)) + 12.0,
+    F64(arch.top_at(x)) + 26.0,
     min(F64(arch.right.x - arch.left.x) * 0.3, 48.0),
   )
 }
@@ -86,6 +86,7 @@ fn paint_stack(pen: Pen, x: F64, top: F64, half_width: F64) {
   pen.begin_path()
   for layer in 0..=layers { trace_layer(pen, x, top, half_width, layer, layers) }
   for layer in reverse 0..=layers { trace_layer(pen, x, top, -half_width, layer, layers) }
+  pen.quadratic_curve_to(x, top - half_width, x + half_width, top)
   pen.fill_style = fade(pen, top, seabed, ["rgb(14 58 100 / 0.5)", "rgb(10 44 84 / 0.3)"])
   pen.fill()
 }

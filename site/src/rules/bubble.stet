@@ -5,7 +5,7 @@ import ./space { Point, Side, sea_width, surface_y }
 
 const rising_speed = 4
 const sliding_speed = 4
-const gap_in_pour = 8
+const gap_in_pour = 13
 const ticks_in_flight = 24
 
 // How far past a lip a bubble goes before it rises again.
