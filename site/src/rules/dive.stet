@@ -58,6 +58,8 @@ pub fn Dive.phase(self) -> Phase {
       and spare_at_bow + spare_at_stern > 0
       and -2 <= spare_at_bow - spare_at_stern <= 2)
 
+  claim (result == :bubbling) == (not @sea.bubbles.is_empty())
+
   // Nobody loses with a breath in hand, or with air still on its way.
   claim if result == :out_of_breath { @puffs.size == 5 and @sea.bubbles.is_empty() }
 

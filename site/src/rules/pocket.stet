@@ -61,7 +61,11 @@ pub fn Pocket.outlet(self) -> Side {
 // The y down to which the pocket can fill.
 pub fn Pocket.brim(self) -> Int { @arch.lip(@outlet()).y }
 
-pub fn Pocket.capacity(self) -> Int { @arch.area_above(@brim()) / unit_area }
+pub fn Pocket.capacity(self) -> Int {
+  claim @has_room_for(result, @outlet()) and not @has_room_for(result + 1, @outlet())
+
+  @arch.area_above(@brim()) / unit_area
+}
 
 // The y at which a rising bubble is stopped, by the pocket's ceiling or by its air.
 pub fn Pocket.underside_at(self, x: Int) -> Int { max(@arch.ceiling_at(x), @waterline) }
