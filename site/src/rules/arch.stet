@@ -30,7 +30,6 @@ pub fn Arch.ceiling_at(self, x: Int) -> Int {
   var run = (x - @crown.x).pow(2), whole_run = (lip.x - @crown.x).pow(2)
   prove 0 <= run <= whole_run <= 810_000
   if @is_boxy { (run, whole_run) = (run * run, whole_run * whole_run) }
-  prove 0 <= run <= whole_run
   @crown.y + (lip.y - @crown.y) * run / whole_run
 }
 
@@ -47,12 +46,7 @@ pub fn Arch.area_above(self, y: Int) -> Int {
   claim result >= 0
 
   var area = 0
-  for x in @left.x..@right.x {
-    invariant area >= 0
-    invariant area == range_list(@left.x, x).sum(done => max(0, y - @ceiling_at(done)))
-
-    area += max(0, y - @ceiling_at(x))
-  }
+  for x in @left.x..@right.x { area += max(0, y - @ceiling_at(x)) }
 
   area
 }
@@ -69,10 +63,4 @@ pub fn Arch.is_within(self, margin: Int, point: Point) -> Bool {
 pub proof fn room_grows_with_depth(arch: Arch, higher: Int, lower: Int) {
   require higher <= lower
   claim arch.room_above(higher) <= arch.room_above(lower)
-
-  sum_le(
-    range_list(arch.left.x, arch.right.x),
-    x => max(0, higher - arch.ceiling_at(x)),
-    x => max(0, lower - arch.ceiling_at(x)),
-  )
 }

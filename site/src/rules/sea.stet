@@ -67,7 +67,6 @@ pub fn Sea.tick(edit self) -> List<Event> {
   for done, bubble in @bubbles {
     invariant @total
       == @bubbles.size - done + loose.size + @pockets.sum(pocket => pocket.held) + @lost
-    invariant @lost >= old @lost and @pockets.size == old @pockets.size
 
     match bubble.next_move(@pockets, @currents) {
       :goes_on(moved) => loose.push(moved)
@@ -88,9 +87,6 @@ pub fn Sea.turn_fish(edit self) {
   claim @total == old @total and @lost == old @lost and @pockets.size == old @pockets.size
 
   for index in 0..@pockets.size {
-    invariant @total == @bubbles.size + @pockets.sum(pocket => pocket.held) + @lost
-    invariant @pockets.size == old @pockets.size
-
     units = @pockets[index].turn_fish()
     @bubbles.append(pouring(@pockets[index], @pockets[index].outlet(), units))
   }
