@@ -7,6 +7,7 @@ import ./game
 import ./help { Help }
 import ./outcome { Outcome }
 import ./panel { AirCount, BoatGauges, Controls }
+import ./reef_list { ReefList }
 import ./sound
 import ./stage { Stage }
 
@@ -38,7 +39,7 @@ view Page() {
     on.keydown={if @listener.press(event, commands) is some(order) { obey(order) }}
   >
     <Heading/>
-    <div class="stage"><Stage/><FirstHint/><Outcome/></div>
+    <div class="stage"><Stage/><FirstHint/><Outcome/><ReefList/></div>
     <Controls/>
     <BoatGauges/>
     <AirCount/>

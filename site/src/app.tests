@@ -124,3 +124,25 @@ test "random clicking and typing breaks nothing" {
   tab = open_game()
   tab.run_random_steps(60)
 }
+
+test "the reef's counts and outlets are given in words, as on its tags" {
+  tab = open_game()
+  tab.click("Old Grumble")
+  expect tab.texts(css(".reef li")) == [
+    "A pufferfish's ledge with 3 of 12, which spills right for now",
+    "A slope that leads left",
+    "A slope that leads right",
+    "A ledge with 0 of 7, which spills left",
+  ]
+
+  puff(tab, 520, 600, 2)
+  expect tab.texts(css(".reef li"))[0]
+    == "A pufferfish's ledge with 3 of 4, which spills left for now"
+  expect tab.texts(css(".reef li"))[3] == "A ledge with 2 of 7, which spills left"
+}
+
+test "an arrow stands beside the higher lip, and not the lower" {
+  tab = open_game()
+  expect [496, 497, 498].any(x => color(tab, x, 462).r > 120)
+  expect [682, 683, 684].all(x => color(tab, x, 492).r < 120)
+}

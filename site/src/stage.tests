@@ -44,7 +44,7 @@ test "a finger only aims, and the button puffs there" {
 
 test "a mouse on its way to the button doesn't take the aim with it" {
   tab = open_game()
-  point(tab, 880, 300)
+  point(tab, 200, 600)
   tab.click("Puff 6 units")
   settle(tab)
   expect counts(tab) == ["0", "7", "0"]

@@ -23,6 +23,8 @@ pub fn paint_tag(pen: Pen, text: Str, x: Int, y: Int, color: Str, zoom: F64) {
   })
 }
 
+pub fn tally(pocket: Pocket) -> Text { "{pocket.held} of {pocket.capacity()}" }
+
 // Shows how full a pocket is, how far it can fill and where it will overflow.
 pub fn paint_pocket_markers(pen: Pen, pocket: Pocket, zoom: F64) {
   paint_outlet(pen, pocket, pocket.outlet(), 0.8)
@@ -35,7 +37,7 @@ pub fn paint_pocket_markers(pen: Pen, pocket: Pocket, zoom: F64) {
   if pocket.held < capacity { paint_brim(pen, pocket) }
   crown = pocket.arch.crown
   color = if pocket.held == capacity { "#7fe0b0" } else { "#eaf9ff" }
-  paint_tag(pen, "{pocket.held} of {capacity}", crown.x, crown.y - 5, color, zoom)
+  paint_tag(pen, tally(pocket), crown.x, crown.y - 5, color, zoom)
 }
 
 pub fn paint_hold_markers(pen: Pen, hold: Pocket, load: Int, zoom: F64) {

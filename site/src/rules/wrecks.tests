@@ -46,7 +46,7 @@ test "whichever lip air can leave by, it next meets a higher pocket or the surfa
   }
 }
 
-type WreckIndex = Int where 0 <= it < 9
+type WreckIndex = Int where 0 <= it < wrecks.size
 type AimX = Int where 0 <= it <= sea_width
 type AimY = Int where 0 <= it <= seabed_y
 
