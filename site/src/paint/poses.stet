@@ -43,7 +43,7 @@ pub fn Poses.follow(edit self, dive: Dive, aim: Point, events: [Event], seconds:
     @pockets[i].seconds_since_tip += seconds
   }
 
-  if dive.phase() != :bubbling { @turn_dolphin(dive.dolphin, aim, share) }
+  if gaze(dive, aim) is some(point) { @turn_dolphin(dive.dolphin, point, share) }
   ease(edit @lean, lean_of(dive), share / 3.0)
   @seconds_afloat = if dive.phase() == :raised { @seconds_afloat + seconds } else { 0.0 }
 
@@ -60,6 +60,13 @@ pub fn Poses.follow(edit self, dive: Dive, aim: Point, events: [Event], seconds:
 // This holds a raised boat and the dolphin still, at the end of the rise.
 pub fn Poses.skip_salvage(edit self) {
   if @seconds_afloat > 0.0 { @seconds_afloat = salvage_seconds }
+}
+
+// The dolphin faces its puff as that leaves, and then keeps still until the air has settled.
+fn gaze(dive: Dive, aim: Point) -> Point? {
+  last = dive.sea.bubbles.last() else return aim
+  :thrown(_, to, _) = last.motion else return none
+  to
 }
 
 fn Poses.turn_dolphin(edit self, dolphin: Point, aim: Point, share: F64) {
