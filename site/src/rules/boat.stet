@@ -17,13 +17,33 @@ pub type Verdict =
   | stern_down(units_short: Int)
   | lifts
 
+// The rule itself, for this much air at each end. It shares no helper with the code that it checks.
+pub spec fn would_lift(bow: Int, stern: Int, load: Ends) -> Bool {
+  bow + stern > load.bow + load.stern and -2 <= (bow - load.bow) - (stern - load.stern) <= 2
+}
+
 pub fn judge(air: Ends, load: Ends) -> Verdict {
-  claim (result == :lifts)
-    == (air.bow + air.stern > load.bow + load.stern
-      and -2 <= (air.bow - load.bow) - (air.stern - load.stern) <= 2)
+  claim (result == :lifts) == would_lift(air.bow, air.stern, load)
 
   // A boat never goes up dragging an end that its air can't carry.
   claim if result == :lifts { air.bow >= load.bow and air.stern >= load.stern }
+
+  // A boat that's too heavy is short of just what would outweigh her load by one.
+  claim (result is :too_heavy(_)) == (air.bow + air.stern <= load.bow + load.stern)
+  claim if result is :too_heavy(short) { air.bow + air.stern + short == load.bow + load.stern + 1 }
+
+  // An end that drags is short of just the air that would lift her, and no less would do.
+  claim if result is :bow_down(short) {
+    short > 0
+      and would_lift(air.bow + short, air.stern, load)
+      and (every less in 0..short { not would_lift(air.bow + less, air.stern, load) })
+  }
+
+  claim if result is :stern_down(short) {
+    short > 0
+      and would_lift(air.bow, air.stern + short, load)
+      and (every less in 0..short { not would_lift(air.bow, air.stern + less, load) })
+  }
 
   if air.total() <= load.total() { return :too_heavy(load.total() - air.total() + 1) }
   if tilt(air, load) > greatest_tilt { return :stern_down(tilt(air, load) - greatest_tilt) }
@@ -36,9 +56,23 @@ pub fn judge(air: Ends, load: Ends) -> Verdict {
 pub fn is_past_balancing(air: Ends, load: Ends, room: Ends) -> Bool {
   claim if result {
     every bow in air.bow..=room.bow {
-      every stern in air.stern..=room.stern { judge(Ends { bow, stern }, load) != :lifts }
+      every stern in air.stern..=room.stern { not would_lift(bow, stern, load) }
     }
   }
+
+  // Nor is the warning ever missed, so long as each hold has room for more than its load.
+  spec is_sound = air.bow <= room.bow and air.stern <= room.stern
+    and load.bow < room.bow and load.stern < room.stern
+  claim if is_sound and not result {
+    any bow in air.bow..=room.bow {
+      any stern in air.stern..=room.stern { would_lift(bow, stern, load) }
+    }
+  }
+
+  // These are the fullest that the holds can be while she's even.
+  spec most_at_bow = min(room.bow, load.bow + (room.stern - load.stern) + 2)
+  spec most_at_stern = min(room.stern, load.stern + (room.bow - load.bow) + 2)
+  prove if is_sound { would_lift(most_at_bow, most_at_stern, load) }
 
   tilt(Ends { ..air, stern: room.stern }, load) > greatest_tilt
     or tilt(Ends { ..air, bow: room.bow }, load) < -greatest_tilt

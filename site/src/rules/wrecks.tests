@@ -23,6 +23,11 @@ test "every pearl can be won" {
 // The logbook knows a wreck by its name.
 expect Set.of(wrecks.map(wreck => wreck.name)).size == wrecks.size
 
+test "each hold has room for more than its load" {
+  dive = Dive(wrecks[each(0..wrecks.size)])
+  expect 0 < dive.load.bow < dive.room().bow and 0 < dive.load.stern < dive.room().stern
+}
+
 test "no rock is in the way of a rising boat" {
   wreck = wrecks[each(0..wrecks.size)]
   for pocket in wreck.reef { expect pocket.arch.top_at(pocket.arch.crown.x) > rail_y + 10 }
