@@ -28,13 +28,27 @@ pub type Pocket {
     if @kind.leaves_open(side) { @held * unit_area <= @arch.room_above(@arch.lip(side).y) }
   }
 
+  // No shell ever sits full.
+  claim if @kind == :shell and @held > 0 {
+    every side: Side {
+      (@held + 1) * unit_area <= @arch.room_above(@arch.lip(side).y)
+    }
+  }
+
+  // The rock never moves, and only a pufferfish changes which lips are open.
+  claim every method { @arch == old @arch }
+  claim every method except [turn_fish] { @kind == old @kind }
+
 // What became of a unit of air that reached a pocket.
 pub type Arrival = trapped | overflowed(Side) | tipped(Side, units: Int)
 
-// The pocket starts with `held` units, or with as many of them as fit.
+// The pocket starts with `held` units, or with as many of them as it can keep.
 pub fn Pocket.new(arch: Arch, held: Size = 0, kind: Kind = :fixed) -> Pocket {
+  claim result.arch == arch and result.kind == kind
+  claim result.held == min(held, result.most_kept())
+
   var pocket = Pocket { arch, kind, held: 0, waterline: arch.crown.y }
-  pocket.fill_to(min(held, pocket.capacity()))
+  pocket.fill_to(min(held, pocket.most_kept()))
   pocket
 }
 
@@ -67,17 +81,29 @@ pub fn Pocket.capacity(self) -> Int {
   @arch.area_above(@brim()) / unit_area
 }
 
+// A shell tips on its last unit, so it keeps one less than it has room for.
+fn Pocket.most_kept(self) -> Int {
+  if @kind == :shell { max(0, @capacity() - 1) } else { @capacity() }
+}
+
 // The y at which a rising bubble is stopped, by the pocket's ceiling or by its air.
 pub fn Pocket.underside_at(self, x: Int) -> Int { max(@arch.ceiling_at(x), @waterline) }
 
 pub fn Pocket.receive(edit self) -> Arrival {
-  claim @arch == old @arch and @kind == old @kind
   claim (result is :tipped(_, _)) == (@kind == :shell and old @held + 1 >= old @capacity())
   claim match result {
     :trapped => @held == old @held + 1
     :overflowed(side) =>
       @held == old @held and @is_highest_open(side) and not @has_room_for(@held + 1, side)
     :tipped(side, units) => units == old @held + 1 and @held == 0 and @is_highest_open(side)
+  }
+
+  // Air leaves by the lip that was shown. Level lips then take turns, but a shell has one hinge.
+  spec are_level = old (@is_highest_open(:left) and @is_highest_open(:right))
+  claim match result {
+    :trapped => @outlet() == old @outlet()
+    :overflowed(side) => side == old @outlet() and (@outlet() != side) == are_level
+    :tipped(side, _) => side == old @outlet() and @outlet() == side
   }
 
   if @kind == :shell and @held + 1 >= @capacity() {
@@ -102,14 +128,23 @@ pub fn Pocket.turn_fish(edit self) -> Int {
   claim result >= 0 and @held + result == old @held
   claim if result > 0 { @held == @capacity() }
 
+  // The fish stays at its own lip, and a pocket that has none is left alone.
+  claim match old @kind {
+    :guarded(side, was_puffed) => @kind == :guarded(side, not was_puffed)
+    else => identical(self, old self)
+  }
+
+  claim @turn == old @turn
+
   :guarded(side, is_puffed) = @kind else return 0
-  before = @held
+  (before, turn) = (@held, @turn)
   self = Pocket(@arch, held: before, kind: :guarded(side, not is_puffed))
+  @turn = turn
   before - @held
 }
 
 fn Pocket.fill_to(edit self, held: Int) {
-  proved require 0 <= held <= @capacity()
+  proved require 0 <= held <= @most_kept()
 
   // What fits above the higher lip fits above the lower one too.
   proof room_grows_with_depth(

@@ -54,3 +54,21 @@ test "when a pufferfish lets go, the air below its lip has to leave" {
   expect pocket.turn_fish() == 4 and pocket.outlet() == :right
   expect pocket.turn_fish() == 0 and pocket.outlet() == :left and pocket.held == 2
 }
+
+test "a shell can't begin full" {
+  var shell = Pocket(bowl(160, 130), held: each(4, 5, 9), kind: :shell)
+  expect shell.held == 4 and shell.capacity() == 5
+  expect shell.receive() == :tipped(:right, 5)
+}
+
+test "a shell that has room for nothing tips each unit" {
+  var shell = Pocket(bowl(160, 101), held: 1, kind: :shell)
+  expect shell.held == 0 and pour(edit shell, 2) == [:tipped(:right, 1), :tipped(:right, 1)]
+}
+
+test "level lips remember whose turn it is while a pufferfish comes and goes" {
+  var pocket = Pocket(bowl(130, 130), held: 6, kind: :guarded(:right, false))
+  expect pocket.receive() == :overflowed(:left)
+  expect pocket.turn_fish() == 0 and pocket.turn_fish() == 0
+  expect pocket.receive() == :overflowed(:right)
+}
