@@ -61,8 +61,10 @@ pub fn is_past_balancing(air: Ends, load: Ends, room: Ends) -> Bool {
   }
 
   // Nor is the warning ever missed, so long as each hold has room for more than its load.
-  spec is_sound = air.bow <= room.bow and air.stern <= room.stern
-    and load.bow < room.bow and load.stern < room.stern
+  spec is_sound = air.bow <= room.bow
+    and air.stern <= room.stern
+    and load.bow < room.bow
+    and load.stern < room.stern
   claim if is_sound and not result {
     any bow in air.bow..=room.bow {
       any stern in air.stern..=room.stern { would_lift(bow, stern, load) }

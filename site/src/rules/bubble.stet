@@ -1,4 +1,5 @@
 // How one loose unit of air moves in one tick. Nothing here changes a count.
+import ./arch { Arch }
 import ./current { Current, drift_at }
 import ./pocket { Pocket }
 import ./space { Point, Side, sea_width, surface_y }
@@ -22,7 +23,32 @@ pub data Bubble { at: Point, motion: Motion }
 
 pub type Move = goes_on(Bubble) | enters(pocket: Int) | surfaces
 
+// Whether the bubble is bound for the open water just outside this lip.
+pub spec fn Bubble.is_leaving_by(self, arch: Arch, side: Side) -> Bool {
+  @motion is :spilling(past) and match side {
+    :left => past.x == arch.left.x - lip_clearance and past.y == arch.left.y
+    :right => past.x == arch.right.x + lip_clearance and past.y == arch.right.y
+  }
+}
+
+// A bubble keeps to its course. One that's bound for a place rises from there and nowhere else.
+pub spec fn Bubble.may_become(self, next: Bubble) -> Bool {
+  match @motion {
+    :thrown(_, to, _) => (next.motion is :thrown(_, still_to, _) and still_to == to)
+      or (next.motion == :rising and next.at == to)
+    :rising => next.motion is :rising | :sliding(_)
+    :sliding(_) => next.motion == @motion
+    :spilling(past) => next.motion == @motion or (next.motion == :rising and next.at == past)
+  }
+}
+
 pub fn Bubble.next_move(self, pockets: [Pocket], currents: [Current]) -> Move {
+  claim match result {
+    :goes_on(moved) => @may_become(moved)
+    :enters(index) => @motion == :sliding(index)
+    :surfaces => @motion == :rising and @at.y - rising_speed <= surface_y
+  }
+
   match @motion {
     :thrown(from, to, age) => :goes_on(fly(from, to, age + 1))
     :rising => rise(@at, pockets, currents)
@@ -33,6 +59,8 @@ pub fn Bubble.next_move(self, pockets: [Pocket], currents: [Current]) -> Move {
 
 // A bubble that sets out from `from` to leave a pocket by one of its lips.
 pub fn leaving(pocket: Pocket, side: Side, from: Point) -> Bubble {
+  claim result.at == from and result.is_leaving_by(pocket.arch, side)
+
   lip = pocket.arch.lip(side)
   past = Point { x: lip.x + side.direction * lip_clearance, y: lip.y }
   Bubble { at: from, motion: :spilling(past) }
@@ -41,6 +69,7 @@ pub fn leaving(pocket: Pocket, side: Side, from: Point) -> Bubble {
 // Many units that leave a pocket at once, lined up behind the lip.
 pub fn pouring(pocket: Pocket, side: Side, units: Size) -> List<Bubble> {
   claim result.size == units
+  claim every bubble in result { bubble.is_leaving_by(pocket.arch, side) }
 
   lip = pocket.arch.lip(side)
   List.filled_by(units, unit => {

@@ -12,6 +12,11 @@ pub type Kind = fixed | shell | guarded(Side, is_puffed: Bool)
 
 fn Kind.leaves_open(self, side: Side) -> Bool { self != :guarded(side, true) }
 
+// A pufferfish swells or shrinks where it is.
+pub spec fn Kind.turned(self) -> Kind {
+  if self is :guarded(side, is_puffed) { :guarded(side, not is_puffed) } else { self }
+}
+
 pub type Pocket {
   pub readonly arch: Arch,
   pub readonly kind: Kind,
@@ -52,14 +57,14 @@ pub fn Pocket.new(arch: Arch, held: Size = 0, kind: Kind = :fixed) -> Pocket {
   pocket
 }
 
-spec fn Pocket.is_highest_open(self, side: Side) -> Bool {
+pub spec fn Pocket.is_highest_open(self, side: Side) -> Bool {
   @kind.leaves_open(side)
     and (every other: Side {
       if @kind.leaves_open(other) { @arch.lip(side).y <= @arch.lip(other).y }
     })
 }
 
-spec fn Pocket.has_room_for(self, units: Int, above: Side) -> Bool {
+pub spec fn Pocket.has_room_for(self, units: Int, above: Side) -> Bool {
   units * unit_area <= @arch.room_above(@arch.lip(above).y)
 }
 
@@ -127,14 +132,8 @@ pub fn Pocket.receive(edit self) -> Arrival {
 pub fn Pocket.turn_fish(edit self) -> Int {
   claim result >= 0 and @held + result == old @held
   claim if result > 0 { @held == @capacity() }
-
-  // The fish stays at its own lip, and a pocket that has none is left alone.
-  claim match old @kind {
-    :guarded(side, was_puffed) => @kind == :guarded(side, not was_puffed)
-    else => identical(self, old self)
-  }
-
-  claim @turn == old @turn
+  claim @kind == (old @kind).turned() and @turn == old @turn
+  claim if old @kind is not :guarded(_, _) { identical(self, old self) }
 
   :guarded(side, is_puffed) = @kind else return 0
   (before, turn) = (@held, @turn)

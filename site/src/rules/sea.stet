@@ -2,7 +2,7 @@
 import ./bubble { Bubble, leaving, pouring }
 import ./current { Current }
 import ./pocket { Pocket }
-import ./space { Point }
+import ./space { Point, Side }
 
 pub type Sea {
   pub readonly pockets: List<Pocket>,
@@ -17,6 +17,34 @@ pub type Sea {
   claim @total == @bubbles.size + @pockets.sum(pocket => pocket.held) + @lost
   claim @lost >= 0
 
+  // What's lost stays lost, and the rock and the currents never change.
+  claim every method { @lost >= old @lost and @currents == old @currents }
+  claim every method {
+    @pockets.size == old @pockets.size
+      and (every i in 0..@pockets.size { is_later_state(@pockets[i], (old @pockets)[i]) })
+  }
+
+// Only a shell or a pufferfish ever lets go of air that has been trapped.
+pub spec fn is_later_state(now: Pocket, before: Pocket) -> Bool {
+  now.arch == before.arch
+    and (if before.kind == :fixed { now.kind == :fixed and now.held >= before.held })
+}
+
+// Whether the bubble is on its way out by the pocket's highest open lip. Unless the pocket is a
+// shell, it has no room for the bubble above that lip.
+spec fn is_overflow(bubble: Bubble, pocket: Pocket) -> Bool {
+  any side: Side {
+    pocket.is_highest_open(side)
+      and bubble.is_leaving_by(pocket.arch, side)
+      and (pocket.kind == :shell or not pocket.has_room_for(pocket.held + 1, side))
+  }
+}
+
+spec fn comes_from(bubble: Bubble, earlier: Bubble, pockets: [Pocket]) -> Bool {
+  earlier.may_become(bubble)
+    or (earlier.motion is :sliding(i) and 0 <= i < pockets.size and is_overflow(bubble, pockets[i]))
+}
+
 // What a tick did that's worth a sound or a splash.
 pub type Event =
   | pooled(at: Point, held: Int)
@@ -26,6 +54,7 @@ pub type Event =
 
 pub fn Sea.new(take pockets: List<Pocket>, take currents: List<Current> = []) -> Sea {
   claim result.pockets == pockets and result.is_still() and result.lost == 0
+  claim result.currents == currents
 
   total = pockets.sum(pocket => pocket.held)
   Sea { pockets, currents, total }
@@ -50,7 +79,7 @@ pub fn Sea.way_up(self, from: Point) -> List<Point> {
 }
 
 pub fn Sea.release(edit self, bubbles: [Bubble]) {
-  claim @total == old @total + bubbles.size
+  claim @total == old @total + bubbles.size and @bubbles == old @bubbles + bubbles
   claim @pockets == old @pockets and @lost == old @lost
 
   @bubbles.extend(bubbles)
@@ -59,9 +88,15 @@ pub fn Sea.release(edit self, bubbles: [Bubble]) {
 
 // Moves every bubble on by a sixtieth of a second.
 pub fn Sea.tick(edit self) -> List<Event> {
-  // No air is made or destroyed, and what's lost stays lost.
-  claim @total == old @total and @lost >= old @lost
-  claim @pockets.size == old @pockets.size
+  // No air is made or destroyed, and no pufferfish moves.
+  claim @total == old @total
+  claim every i in 0..@pockets.size { @pockets[i].kind == (old @pockets)[i].kind }
+  claim if old @is_still() { identical(self, old self) }
+
+  // Each bubble has kept to its course, or is overflowing from a pocket that air has just reached.
+  claim every bubble in @bubbles {
+    any earlier in old @bubbles { comes_from(bubble, earlier, @pockets) }
+  }
 
   var events = List<Event>(), loose = List<Bubble>()
   for done, bubble in @bubbles {
@@ -84,7 +119,17 @@ pub fn Sea.tick(edit self) -> List<Event> {
 
 // Every pufferfish puffs up or lets go, and any air that it was holding back pours out.
 pub fn Sea.turn_fish(edit self) {
-  claim @total == old @total and @lost == old @lost and @pockets.size == old @pockets.size
+  claim @total == old @total and @lost == old @lost
+  claim every i in 0..@pockets.size { @pockets[i].kind == (old @pockets)[i].kind.turned() }
+  claim every i in 0..@pockets.size { @pockets[i].held <= (old @pockets)[i].held }
+
+  // The new bubbles overflow from the pockets that have let air go.
+  claim @bubbles[..old @bubbles.size] == old @bubbles
+  claim every bubble in @bubbles[old @bubbles.size..] {
+    any i in 0..@pockets.size {
+      @pockets[i].held < (old @pockets)[i].held and is_overflow(bubble, @pockets[i])
+    }
+  }
 
   for index in 0..@pockets.size {
     units = @pockets[index].turn_fish()
@@ -95,6 +140,10 @@ pub fn Sea.turn_fish(edit self) {
 // Gives one unit to a pocket, and adds whatever comes out of it to `loose`.
 fn enter(edit pocket: Pocket, index: Int, at: Point, edit loose: List<Bubble>) -> Event {
   claim pocket.held + loose.size == old pocket.held + old loose.size + 1
+  claim loose[..old loose.size] == old loose
+  claim every bubble in loose[old loose.size..] {
+    bubble.is_leaving_by(pocket.arch, old pocket.outlet()) and is_overflow(bubble, pocket)
+  }
 
   match pocket.receive() {
     :trapped => :pooled(at, pocket.held)
