@@ -46,7 +46,7 @@ pub view Controls() {
 
 pub view BoatGauges() {
   live air = game.dive.air()
-  live load = game.dive.load
+  live load = game.dive.wreck.load
   live room = game.dive.room()
 
   <section class="boat" aria-label="The boat">
@@ -71,7 +71,7 @@ view Gauge(end: Str, air: Int, load: Int, room: Int) {
 
 pub fn advice(dive: Dive) -> Text {
   if dive.phase() == :bubbling { return "The air is on its way…" }
-  if is_past_balancing(dive.air(), dive.load, dive.room()) {
+  if is_past_balancing(dive.air(), dive.wreck.load, dive.room()) {
     return "One end has more air than the other could ever balance."
   }
 

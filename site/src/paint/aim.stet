@@ -6,7 +6,7 @@ import ../rules/space { Point, sea_width, seabed_y, surface_y }
 import ./brush { Pen, disc, ring, stroke_with }
 
 pub fn paint_aim(pen: Pen, dive: Dive, puff: Puff, seconds: F64) {
-  landings = puff.landings(dive.dolphin, dive.sea.pockets)
+  landings = puff.landings(dive.wreck.dolphin, dive.sea.pockets)
   middle = landings[landings.size / 2]
   pen.save()
   pen.begin_path()
@@ -15,8 +15,8 @@ pub fn paint_aim(pen: Pen, dive: Dive, puff: Puff, seconds: F64) {
   pen.set_line_dash([2.0, 9.0])
   ring(
     pen,
-    F64(dive.dolphin.x),
-    F64(dive.dolphin.y),
+    F64(dive.wreck.dolphin.x),
+    F64(dive.wreck.dolphin.y),
     F64(reach(puff.size)),
     "rgb(255 224 138 / 0.4)",
     2.0,
@@ -24,7 +24,7 @@ pub fn paint_aim(pen: Pen, dive: Dive, puff: Puff, seconds: F64) {
 
   pen.line_dash_offset = -seconds * 22.0
   pen.begin_path()
-  pen.move_to(dive.dolphin.x, dive.dolphin.y)
+  pen.move_to(dive.wreck.dolphin.x, dive.wreck.dolphin.y)
   pen.line_to(middle.x, middle.y)
   stroke_with(pen, "#ffe08a", 3.0)
 

@@ -35,7 +35,7 @@ pub fn paint_boat(pen: Pen, scene: Scene, salvage: Salvage) {
 }
 
 fn paint_holds(pen: Pen, scene: Scene) {
-  for index, load in [scene.dive.load.bow, scene.dive.load.stern] {
+  for index, load in [scene.wreck.load.bow, scene.wreck.load.stern] {
     hold = scene.dive.sea.pockets[index]
     paint_hold(pen, hold.arch)
     paint_pool(pen, hold.arch, scene.poses.pockets[index].waterline, scene.poses.seconds)

@@ -21,7 +21,7 @@ const half_length = 70.0
 
 // The dolphin points along its aim, and follows a raised boat up to turn somersaults beside it.
 pub fn paint_swimmer(pen: Pen, scene: Scene, salvage: Salvage) {
-  (beak, poses, joy) = (scene.dive.dolphin, scene.poses, salvage.risen)
+  (beak, poses, joy) = (scene.wreck.dolphin, scene.poses, salvage.risen)
   pitch = poses.pitch + 0.03 * (poses.seconds * 1.3).sin()
   side = if scene.wreck.mast_x < sea_width / 2 { 1.0 } else { -1.0 }
   turn = (max(0.0, poses.seconds_afloat - 2.0) * 1.7).floor_mod(tau)

@@ -43,7 +43,7 @@ pub fn Poses.follow(edit self, dive: Dive, aim: Point, events: [Event], seconds:
     @pockets[i].seconds_since_tip += seconds
   }
 
-  if gaze(dive, aim) is some(point) { @turn_dolphin(dive.dolphin, point, share) }
+  if gaze(dive, aim) is some(point) { @turn_dolphin(dive.wreck.dolphin, point, share) }
   ease(edit @lean, lean_of(dive), share / 3.0)
   @seconds_afloat = if dive.phase() == :raised { @seconds_afloat + seconds } else { 0.0 }
 
@@ -79,8 +79,8 @@ fn Poses.turn_dolphin(edit self, dolphin: Point, aim: Point, share: F64) {
 fn lean_of(dive: Dive) -> F64 {
   air = dive.air()
   if dive.phase() == :raised { return 0.0 }
-  if air.bow <= dive.load.bow and air.stern <= dive.load.stern { return 0.0 }
-  F64(tilt(air, dive.load).clamp(-8, 8)) * lean_per_unit
+  if air.bow <= dive.wreck.load.bow and air.stern <= dive.wreck.load.stern { return 0.0 }
+  F64(tilt(air, dive.wreck.load).clamp(-8, 8)) * lean_per_unit
 }
 
 fn ease(edit value: F64, target: F64, share: F64) { value += (target - value) * share }

@@ -1,6 +1,7 @@
 import ./arch { Arch }
 import ./helpers { play, puff_at }
 import ./pocket { Pocket }
+import ./space { Point }
 
 fn new_dive(reef: List<Pocket> = []) -> Dive {
   dolphin = Point { x: 450, y: 640 }

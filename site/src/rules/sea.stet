@@ -62,7 +62,11 @@ pub fn Sea.new(take pockets: List<Pocket>, take currents: List<Current> = []) ->
 
 pub fn Sea.rising(self) -> Int { @bubbles.size }
 
-pub fn Sea.trapped(self) -> Int { @pockets.sum(pocket => pocket.held) }
+pub fn Sea.trapped(self) -> Int {
+  claim @rising() + result + @lost == @total
+
+  @pockets.sum(pocket => pocket.held)
+}
 
 pub fn Sea.is_still(self) -> Bool { @bubbles.is_empty() }
 
@@ -119,13 +123,13 @@ pub fn Sea.tick(edit self) -> List<Event> {
 
 // Every pufferfish puffs up or lets go, and any air that it was holding back pours out.
 pub fn Sea.turn_fish(edit self) {
+  proved require @is_still()
   claim @total == old @total and @lost == old @lost
   claim every i in 0..@pockets.size { @pockets[i].kind == (old @pockets)[i].kind.turned() }
   claim every i in 0..@pockets.size { @pockets[i].held <= (old @pockets)[i].held }
 
-  // The new bubbles overflow from the pockets that have let air go.
-  claim @bubbles[..old @bubbles.size] == old @bubbles
-  claim every bubble in @bubbles[old @bubbles.size..] {
+  // The bubbles overflow from the pockets that have let air go.
+  claim every bubble in @bubbles {
     any i in 0..@pockets.size {
       @pockets[i].held < (old @pockets)[i].held and is_overflow(bubble, @pockets[i])
     }

@@ -36,7 +36,9 @@ pub data Wreck {
 
 // The bow's hold comes first, then the stern's, and then the reef.
 pub fn Wreck.pockets(self) -> List<Pocket> {
-  claim result.size >= 2
+  claim result.size == 2 + @reef.size and result[2..] == @reef
+  claim every pocket in result[..2] { pocket.kind == :fixed and pocket.held == 0 }
+  claim result[0].arch.right.x == @mast_x and result[1].arch.left.x == @mast_x
 
   [Pocket(hold(@mast_x, :left)), Pocket(hold(@mast_x, :right))] + @reef
 }

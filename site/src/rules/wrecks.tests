@@ -25,7 +25,7 @@ expect Set.of(wrecks.map(wreck => wreck.name)).size == wrecks.size
 
 test "each hold has room for more than its load" {
   dive = Dive(wrecks[each(0..wrecks.size)])
-  expect 0 < dive.load.bow < dive.room().bow and 0 < dive.load.stern < dive.room().stern
+  expect 0 < dive.wreck.load.bow < dive.room().bow and 0 < dive.wreck.load.stern < dive.room().stern
 }
 
 test "no rock is in the way of a rising boat" {
