@@ -1,7 +1,6 @@
 // The controls and the figures beside the sea.
 import icons { Icon }
 import ./game
-import ./rules/boat { is_past_balancing }
 import ./rules/dive { Dive, breaths_in_a_dive }
 import ./rules/puff { largest_puff }
 
@@ -71,7 +70,7 @@ view Gauge(end: Str, air: Int, load: Int, room: Int) {
 
 pub fn advice(dive: Dive) -> Text {
   if dive.phase() == :bubbling { return "The air is on its way…" }
-  if is_past_balancing(dive.air(), dive.wreck.load, dive.room()) {
+  if dive.is_past_balancing() {
     return "One end has more air than the other could ever balance."
   }
 

@@ -1,5 +1,5 @@
 // One attempt at a wreck, from the first breath to the last.
-import ./boat { Ends, Verdict, judge }
+import ./boat { Ends, Verdict, is_past_balancing, judge, would_lift }
 import ./puff { Puff }
 import ./sea { Event, Sea, is_later_state }
 import ./wreck { Effort, Wreck }
@@ -24,7 +24,32 @@ pub type Dive {
   claim @puffs.size <= 5
   claim @sea.total == @wreck.reef.sum(pocket => pocket.held) + @puffs.sum()
 
+  // Each pufferfish has turned once for each puff. The last turn is put off only while that puff is
+  // on its way, or for good if it has lifted the boat.
+  claim every i in 0..@wreck.reef.size {
+    turns = if @have_fish_turned { @puffs.size } else { @puffs.size - 1 }
+    first = @wreck.reef[i].kind
+    @sea.pockets[2 + i].kind == if turns % 2 == 0 { first } else { first.turned() }
+  }
+
+  claim @have_fish_turned or (@puffs.size > 0 and (not @sea.is_still() or @has_lift()))
+
   claim every method { @continues(old self) }
+
+  // A dive that has been won or lost stays that way.
+  claim every method {
+    if old @is_over() { identical(self, old self) }
+  }
+
+pub spec fn Dive.has_lift(self) -> Bool {
+  would_lift(@sea.pockets[0].held, @sea.pockets[1].held, @wreck.load)
+}
+
+pub spec fn Dive.is_afloat(self) -> Bool { @sea.bubbles.is_empty() and @has_lift() }
+
+spec fn Dive.is_over(self) -> Bool {
+  @is_afloat() or (@sea.bubbles.is_empty() and @puffs.size == 5)
+}
 
 // The wreck and its load are the same, no breath has been given back, and no hold has lost air.
 spec fn Dive.continues(self, earlier: Dive) -> Bool {
@@ -46,14 +71,48 @@ pub fn Dive.new(wreck: Wreck) -> Dive {
 
 // The air that's trapped in the boat.
 pub fn Dive.air(self) -> Ends {
-  Ends { bow: @sea.pockets[0].held, stern: @sea.pockets[1].held }
+  claim result.bow == @sea.pockets[0].held and result.stern == @sea.pockets[1].held
+
+  air_in_holds(@sea)
+}
+
+fn air_in_holds(sea: Sea) -> Ends {
+  Ends { bow: sea.pockets[0].held, stern: sea.pockets[1].held }
 }
 
 pub fn Dive.room(self) -> Ends {
+  claim @sea.pockets[0].is_full_with(result.bow) and @sea.pockets[1].is_full_with(result.stern)
+
   Ends { bow: @sea.pockets[0].capacity(), stern: @sea.pockets[1].capacity() }
 }
 
-pub fn Dive.verdict(self) -> Verdict { judge(@air(), @wreck.load) }
+pub fn Dive.verdict(self) -> Verdict {
+  claim result
+    == judge(Ends { bow: @sea.pockets[0].held, stern: @sea.pockets[1].held }, @wreck.load)
+
+  judge(@air(), @wreck.load)
+}
+
+// Whether to warn that one end has more air than the other could ever balance.
+pub fn Dive.is_past_balancing(self) -> Bool {
+  // However the dive goes on from here, the boat stays down.
+  claim if result {
+    every later: Dive {
+      if later.continues(self) { not later.has_lift() }
+    }
+  }
+
+  // Without the warning, an end that's said to need more air has room for it.
+  claim if not result {
+    match @verdict() {
+      :bow_down(short) => @air().bow + short <= @room().bow
+      :stern_down(short) => @air().stern + short <= @room().stern
+      else => true
+    }
+  }
+
+  is_past_balancing(@air(), @wreck.load, @room())
+}
 
 pub fn Dive.effort(self) -> Effort { Effort { breaths: @puffs.size, air: @puffs.sum() } }
 
@@ -66,17 +125,15 @@ pub fn Dive.breaths_left(self) -> Int {
 // The boat is judged only in still water, or any stream of air would lift it on passing through
 // the right amount.
 pub fn Dive.phase(self) -> Phase {
-  spec spare_at_bow = @sea.pockets[0].held - @wreck.load.bow
-  spec spare_at_stern = @sea.pockets[1].held - @wreck.load.stern
-  claim (result == :raised)
-    == (@sea.bubbles.is_empty()
-      and spare_at_bow + spare_at_stern > 0
-      and -2 <= spare_at_bow - spare_at_stern <= 2)
-
+  claim (result == :raised) == @is_afloat()
   claim (result == :bubbling) == (not @sea.bubbles.is_empty())
 
   // Nobody loses with a breath in hand, or with air still on its way.
   claim if result == :out_of_breath { @puffs.size == 5 and @sea.bubbles.is_empty() }
+  claim if result == :aiming { @puffs.size < 5 }
+
+  // No pufferfish is still to turn when the player aims, or when the dive is lost.
+  claim if result is :aiming | :out_of_breath { @have_fish_turned }
 
   if not @sea.is_still() { return :bubbling }
   if @verdict() == :lifts { return :raised }
@@ -103,9 +160,12 @@ pub fn Dive.blow(edit self, puff: Puff) -> Bool {
 // always meets the reef that the player saw.
 pub fn Dive.tick(edit self) -> List<Event> {
   claim @puffs == old @puffs
+  claim if @have_fish_turned and not old @have_fish_turned { not @has_lift() }
 
   events = @sea.tick()
-  if @sea.is_still() and not @have_fish_turned and @verdict() != :lifts {
+  if @sea.is_still()
+      and not @have_fish_turned
+      and judge(air_in_holds(@sea), @wreck.load) != :lifts {
     @sea.turn_fish()
     @have_fish_turned = true
   }

@@ -68,6 +68,14 @@ pub spec fn Pocket.has_room_for(self, units: Int, above: Side) -> Bool {
   units * unit_area <= @arch.room_above(@arch.lip(above).y)
 }
 
+pub spec fn Pocket.is_full_with(self, units: Int) -> Bool {
+  every side: Side {
+    if @is_highest_open(side) {
+      @has_room_for(units, side) and not @has_room_for(units + 1, side)
+    }
+  }
+}
+
 // The lip that the next overflow will leave by.
 pub fn Pocket.outlet(self) -> Side {
   claim @is_highest_open(result)
