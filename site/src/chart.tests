@@ -1,5 +1,5 @@
 import test_tabs { css, open_tab, wait }
-import ./helpers { click_sea, counts, open_game, puff }
+import ./helpers { click_sea, counts, open_game, puff, settle }
 import ./rules/solutions { quick_solutions }
 
 with test_tabs
@@ -40,6 +40,35 @@ test "a dive that runs out of breath wins nothing" {
   tab = open_game()
   for _ in 0..5 { puff(tab, 370, 580, 1) }
   expect tab.is_visible("Out of breath") and tab.count(css(".pearl.won")) == 0
+}
+
+test "a logbook that was saved earlier keeps its pearls, even after a worse dive" {
+  tab = open_game()
+  tab.store(:local, "logbook", `{"bests":{"Puddle Duck":{"breaths":2,"air":12}}}`)
+  tab.reload()
+  tab.click("Puddle Duck")
+  wait(600ms)
+  for (x, size) in [(370, 4), (370, 4), (480, 6)] { puff(tab, x, 580, size) }
+  wait(2s)
+  expect tab.is_visible("You used 3 breaths and 14 units of air.")
+  expect tab.attribute("Puddle Duck", "title") == "Puddle Duck: 3 of 3 pearls"
+}
+
+test "two tabs that dive at the same time keep each other's pearls" {
+  (first, second) = (open_game(), open_game())
+  second.click("Oyster Girl")
+  puff(first, 370, 600, 7)
+  for (x, size) in [(350, 8), (500, 6)] { puff(second, x, 600, size) }
+  first.type("Puff size", "6")
+  second.type("Puff size", "8")
+  click_sea(first, 480, 600)
+  click_sea(second, 500, 600)
+  for tab in [first, second] { settle(tab) }
+  wait(1s)
+  for tab in [first, second] {
+    expect tab.attribute("Puddle Duck", "title") == "Puddle Duck: 2 of 3 pearls"
+    expect tab.attribute("Oyster Girl", "title") == "Oyster Girl: 3 of 3 pearls"
+  }
 }
 
 test "a logbook that can't be read is treated as empty" {

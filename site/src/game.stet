@@ -12,7 +12,7 @@ import ./sound
 
 const ticks_a_second = 60.0
 
-live saved = storage.slot("logbook", Logbook {})
+live saved = storage.slot("logbook", Logbook())
 pub live logbook = @saved.value
 
 pub var wreck_index = @logbook.next_sunk(wrecks, 0) else 0
@@ -97,6 +97,6 @@ pub fn advance(seconds: F64) -> List<Event> {
 
 fn celebrate() {
   sound.play_fanfare()
-  (name, effort) = (copy @wreck.name, @dive.effort())
-  @saved.change(it => it.record(name, effort))
+  finished = copy @dive
+  @saved.change(it => it.record_dive(finished))
 }

@@ -1,5 +1,6 @@
 // The player's best results, and the pearls that they've earned.
 import json { Json }
+import ./dive { Dive }
 import ./wreck { Effort, Wreck }
 
 // A wreck has a pearl for raising it, one for few breaths and one for little air.
@@ -7,16 +8,50 @@ pub const pearls_per_wreck = 3
 
 // The fewest breaths and the least air for each wreck that's been raised, by its name. The two may
 // come from different dives.
-pub data Logbook { bests: Map<Text, Effort> = Map() }
-Logbook is Json
-
-pub fn Logbook.record(edit self, name: Str, effort: Effort) {
-  claim @bests.get(name) is some(best) and best.breaths <= effort.breaths and best.air <= effort.air
-
+pub type Logbook { pub readonly bests: Map<Text, Effort> = Map() }
   // No record is ever lost or made worse, so nor is a pearl.
-  claim every other, before in old @bests {
-    @bests.get(other) is some(after) and after.breaths <= before.breaths and after.air <= before.air
+  claim every method {
+    every name, before in old @bests {
+      @bests.get(name) is some(after)
+        and after.breaths <= before.breaths
+        and after.air <= before.air
+    }
   }
+
+pub Logbook is Json
+
+pub fn Logbook.new() -> Logbook {
+  claim result.bests.is_empty()
+
+  Logbook {}
+}
+
+// Does nothing unless the dive has raised its boat.
+pub fn Logbook.record_dive(edit self, dive: Dive) {
+  claim if not dive.is_afloat() { identical(self, old self) }
+  claim every other: Text {
+    if other != dive.wreck.name { @bests.get(other) == (old @bests).get(other) }
+  }
+
+  // A pearl is given exactly when it was held already, or this dive has won it.
+  spec had = old @pearls(dive.wreck.value)
+  spec par = dive.wreck.par
+  claim if dive.is_afloat() {
+    now = @pearls(dive.wreck.value)
+    now.raised
+      and now.quick == (had.quick or dive.puffs.size <= par.breaths)
+      and now.thrifty == (had.thrifty or dive.puffs.sum() <= par.air)
+  }
+
+  if dive.phase() == :raised { @record(dive.wreck.name, dive.effort()) }
+}
+
+fn Logbook.record(edit self, name: Str, effort: Effort) {
+  // Each figure that's kept is the better of this dive's and the one from before.
+  spec before = (old @bests).get(name) else effort
+  claim @bests.get(name) is some(after)
+    and after.breaths == min(before.breaths, effort.breaths)
+    and after.air == min(before.air, effort.air)
 
   best = @bests.get(name) else effort
   @bests[name] = Effort {
@@ -30,6 +65,10 @@ pub data Pearls { raised: Bool = false, quick: Bool = false, thrifty: Bool = fal
 pub fn Pearls.count(self) -> Int { [@raised, @quick, @thrifty].count(is_won => is_won) }
 
 pub fn Logbook.pearls(self, wreck: Wreck) -> Pearls {
+  claim result.raised == @bests.has(wreck.name)
+  claim result.quick == (@bests.get(wreck.name) is some(best) and best.breaths <= wreck.par.breaths)
+  claim result.thrifty == (@bests.get(wreck.name) is some(best) and best.air <= wreck.par.air)
+
   best = @bests.get(wreck.name) else return Pearls {}
   Pearls {
     raised: true,
@@ -44,6 +83,8 @@ pub fn Logbook.pearl_count(self, wrecks: [Wreck]) -> Int {
 
 // The first wreck that's still sunk, looking from `start` and then from the beginning.
 pub fn Logbook.next_sunk(self, wrecks: [Wreck], start: Int) -> Int? {
+  claim if result is some(index) { not @bests.has(wrecks[index].name) }
+
   for step in 0..wrecks.size {
     index = (start + step) % wrecks.size
     if not @bests.has(wrecks[index].name) { return index }
