@@ -17,6 +17,11 @@ pub data Puff { aim: Point, size: PuffSize }
 // A big puff is more buoyant, so it doesn't carry as far.
 pub fn reach(size: PuffSize) -> Int { 220 + 30 * (largest_puff - size) }
 
+pub proof fn bigger_puffs_fall_shorter(smaller: PuffSize, bigger: PuffSize) {
+  require smaller < bigger
+  claim reach(smaller) > reach(bigger) > 0
+}
+
 // The nearest point that's clear of the surface, the seabed and the sides.
 pub fn in_open_water(point: Point) -> Point {
   claim result.is_in_sea()
@@ -38,6 +43,11 @@ pub fn Puff.center(self, dolphin: Point) -> Point {
 pub fn Puff.landings(self, dolphin: Point, pockets: [Pocket]) -> List<Point> {
   claim result.size == @size
 
+  // No unit is thrown into rock.
+  claim every landing in result {
+    landing == dolphin or (every pocket in pockets { not pocket.arch.is_within(0, landing) })
+  }
+
   center = @center(dolphin)
   leftmost = center.x - (@size - 1) * gap_in_fan / 2
   List.filled_by(@size, unit => {
@@ -48,6 +58,13 @@ pub fn Puff.landings(self, dolphin: Point, pockets: [Pocket]) -> List<Point> {
 pub fn Puff.bubbles(self, dolphin: Point, pockets: [Pocket]) -> List<Bubble> {
   claim result.size == @size
 
+  // The air goes to the landings that the aiming guide shows.
+  claim every unit in 0..result.size {
+    result[unit].at == dolphin
+      and result[unit].motion is :thrown(_, to, _)
+      and to == @landings(dolphin, pockets)[unit]
+  }
+
   landings = @landings(dolphin, pockets)
   List.filled_by(landings.size, unit => {
     Bubble { at: dolphin, motion: :thrown(dolphin, landings[unit], -unit * ticks_between_bubbles) }
@@ -55,6 +72,8 @@ pub fn Puff.bubbles(self, dolphin: Point, pockets: [Pocket]) -> List<Bubble> {
 }
 
 fn last_clear_point(from: Point, to: Point, pockets: [Pocket]) -> Point {
+  claim result == from or not is_near_rock(result, pockets)
+
   steps = from.distance_to(to) / 3 + 1
   for step in 1..=steps {
     if is_near_rock(from.toward(to, step, steps), pockets) {
