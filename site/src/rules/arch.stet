@@ -2,9 +2,12 @@
 import ./space { Point, Side }
 
 // An underside that curves down from its crown to a lip on each side. If the crown is at one end,
-// the arch is a slope. A boxy one has a flatter roof and steeper walls.
+// the arch is a slope. A boxy one has a flatter roof and steeper walls. No lip is straight below
+// the crown, since a sliding bubble could then be stuck at that wall.
 pub data Arch { left: Point, crown: Point, right: Point, is_boxy: Bool = false }
   where left.x <= crown.x <= right.x
+    and (left.x < crown.x or left == crown)
+    and (crown.x < right.x or crown == right)
     and crown.y <= left.y
     and crown.y <= right.y
     and left.is_in_sea()
@@ -23,6 +26,9 @@ pub fn Arch.spans(self, x: Int) -> Bool { @left.x <= x <= @right.x }
 pub fn Arch.ceiling_at(self, x: Int) -> Int {
   claim never panics
   claim @crown.y <= result <= max(@left.y, @right.y)
+  claim every point in [@left, @crown, @right] {
+    if x == point.x { result == point.y }
+  }
 
   if x <= @left.x { return @left.y }
   if x >= @right.x { return @right.y }

@@ -42,11 +42,26 @@ pub spec fn Bubble.may_become(self, next: Bubble) -> Bool {
   }
 }
 
+spec fn grid_distance(a: Point, b: Point) -> Int { (a.x - b.x).abs() + (a.y - b.y).abs() }
+
 pub fn Bubble.next_move(self, pockets: [Pocket], currents: [Current]) -> Move {
   claim match result {
     :goes_on(moved) => @may_become(moved)
     :enters(index) => @motion == :sliding(index)
     :surfaces => @motion == :rising and @at.y - rising_speed <= surface_y
+  }
+
+  // No bubble is ever stuck. Until its motion changes, each tick takes it nearer to where it's
+  // bound.
+  claim if result is :goes_on(moved) {
+    match (@motion, moved.motion) {
+      (:thrown(_, _, age), :thrown(_, _, new_age)) => age < new_age < ticks_in_flight
+      (:rising, :rising) => surface_y < moved.at.y < @at.y
+      (:sliding(index), _) => (moved.at.x - pockets[index].arch.crown.x).abs()
+        < (@at.x - pockets[index].arch.crown.x).abs()
+      (:spilling(past), :spilling(_)) => grid_distance(moved.at, past) < grid_distance(@at, past)
+      else => true
+    }
   }
 
   match @motion {

@@ -33,6 +33,12 @@ pub type Pocket {
     if @kind.leaves_open(side) { @held * unit_area <= @arch.room_above(@arch.lip(side).y) }
   }
 
+  // Nor does the waterline, which is what bubbles meet and what's drawn.
+  claim @waterline >= @arch.crown.y
+  claim every side: Side {
+    if @kind.leaves_open(side) { @waterline <= @arch.lip(side).y }
+  }
+
   // No shell ever sits full.
   claim if @kind == :shell and @held > 0 {
     every side: Side {

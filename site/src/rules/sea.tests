@@ -77,3 +77,12 @@ test "a current carries air sideways, along the way that was foretold" {
   settle(edit sea)
   expect held(sea) == [0, 2]
 }
+
+// A crown at 100 or 120 would have left this bubble stuck at a wall, so Arch refuses those.
+test "a bubble reaches the crown of the steepest arch that's allowed" {
+  (left, right) = (Point { x: 100, y: 450 }, Point { x: 120, y: 450 })
+  var sea = Sea([Pocket(Arch { left, crown: Point { x: each(101, 119), y: 400 }, right })])
+  release_at(edit sea, 112, 1)
+  for _ in 0..200 { _ = sea.tick() }
+  expect sea.is_still() and held(sea) == [1]
+}
