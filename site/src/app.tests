@@ -59,6 +59,18 @@ test "the page warns when one end is past balancing" {
   expect tab.is_visible("One end has more air than the other could ever balance.")
 }
 
+test "the page warns of too much air in the bow too, and Undo takes the warning back" {
+  tab = open_game()
+  tab.click("Oyster Girl")
+
+  // The stern's load is 15, so the bow may have 5 to spare over its 11. Its shell tips 6 at a time.
+  for size in [10, 4] { puff(tab, 350, 600, size) }
+  expect holds(tab) == ["18", "0"]
+  expect tab.is_visible("One end has more air than the other could ever balance.")
+  tab.click("Undo")
+  expect holds(tab) == ["12", "0"] and tab.is_visible("She needs at least 15 more units of air.")
+}
+
 test "the keys in the help do what it says, but not while it's open" {
   tab = open_game()
   for _ in 0..6 { tab.press("x") }
@@ -96,6 +108,10 @@ test "a gauge is filled by the air, and marked at the load" {
   // A hold has room for 18 units.
   expect tab.attribute(css(".afloat .air"), "style") == "width: 50%;"
   expect tab.attribute(css(".afloat .load"), "style") == "left: 33%;"
+
+  puff(tab, 480, 580, 3)
+  expect tab.attribute(css(".gauge:not(.afloat) .air"), "style") == "width: 16%;"
+  expect tab.attribute(css(".gauge:not(.afloat) .load"), "style") == "left: 27%;"
 }
 
 test "a shell gives the boat nothing until it tips" {

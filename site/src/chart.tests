@@ -23,6 +23,13 @@ test "choosing the wreck that's open keeps its dive" {
   expect tab.is_visible("4 breaths left")
 }
 
+test "the goals give each wreck's own targets" {
+  tab = open_game()
+  expect tab.texts(css(".goals li")) == ["Raise her", "in 2 breaths", "with 12 units"]
+  tab.click("Wandering Star")
+  expect tab.texts(css(".goals li")) == ["Raise her", "in 4 breaths", "with 30 units"]
+}
+
 test "pearls are won by the dive's own figures, and are still there after a reload" {
   tab = open_game()
   puff(tab, 370, 580, 7)

@@ -23,11 +23,11 @@ pub data Bubble { at: Point, motion: Motion }
 
 pub type Move = goes_on(Bubble) | enters(pocket: Int) | surfaces
 
-// Whether the bubble is bound for the open water just outside this lip.
+// Whether the bubble is bound for the open water 12 outside this lip.
 pub spec fn Bubble.is_leaving_by(self, arch: Arch, side: Side) -> Bool {
   @motion is :spilling(past) and match side {
-    :left => past.x == arch.left.x - lip_clearance and past.y == arch.left.y
-    :right => past.x == arch.right.x + lip_clearance and past.y == arch.right.y
+    :left => past.x == arch.left.x - 12 and past.y == arch.left.y
+    :right => past.x == arch.right.x + 12 and past.y == arch.right.y
   }
 }
 
@@ -48,7 +48,7 @@ pub fn Bubble.next_move(self, pockets: [Pocket], currents: [Current]) -> Move {
   claim match result {
     :goes_on(moved) => @may_become(moved)
     :enters(index) => @motion == :sliding(index)
-    :surfaces => @motion == :rising and @at.y - rising_speed <= surface_y
+    :surfaces => @motion == :rising and @at.y <= surface_y + 4
   }
 
   // No bubble is ever stuck. Until its motion changes, each tick takes it nearer to where it's

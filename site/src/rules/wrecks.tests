@@ -1,7 +1,8 @@
+import random
 import ./bubble { leaving }
 import ./dive { Dive }
 import ./helpers { played, puff_at }
-import ./puff { PuffSize }
+import ./puff { Puff, PuffSize }
 import ./solutions { quick_solutions, thrifty_solutions }
 import ./space { sea_width, seabed_y, surface_y }
 import ./wreck { hold_count, rail_y }
@@ -59,9 +60,31 @@ test "a bubble is never inside rock or outside the sea" (
   index: WreckIndex,
   puffs: [(AimX, AimY, PuffSize); 3],
 ) {
-  var dive = Dive(wrecks[index])
-  for (x, y, size) in puffs {
-    _ = dive.blow(puff_at(x, y, size))
+  watch_bubbles(wrecks[index], puffs.map(((x, y, size)) => puff_at(x, y, size)))
+}
+
+// Generated aims lean toward the corners, and seldom tip a shell or fill a pocket.
+test "nor is one in a solution" {
+  index = each(0..wrecks.size)
+  for solution in [quick_solutions[index], thrifty_solutions[index]] {
+    watch_bubbles(wrecks[index], solution.map(((x, y, size)) => puff_at(x, y, size)))
+  }
+}
+
+test "nor is one from five big puffs under the reef" (seed: u16) {
+  var rng = random.new(seed), puffs = List<Puff>()
+  wreck = wrecks[rng.below(wrecks.size)]
+  for _ in 0..5 {
+    puffs.push(puff_at(rng.below(sea_width), rng.between(400, 700), 10 - rng.below(5)))
+  }
+
+  watch_bubbles(wreck, puffs)
+}
+
+fn watch_bubbles(wreck: Wreck, puffs: [Puff]) {
+  var dive = Dive(wreck)
+  for puff in puffs {
+    _ = dive.blow(puff)
     while dive.phase() == :bubbling {
       _ = dive.tick()
       for bubble in dive.sea.bubbles {
