@@ -46,7 +46,7 @@ spec fn grid_distance(a: Point, b: Point) -> Int { (a.x - b.x).abs() + (a.y - b.
 
 pub fn Bubble.next_move(self, pockets: [Pocket], currents: [Current]) -> Move {
   claim match result {
-    :goes_on(moved) => @may_become(moved)
+    :goes_on(moved) => @may_become(moved) and moved != self
     :enters(index) => @motion == :sliding(index)
     :surfaces => @motion == :rising and @at.y <= surface_y + 4
   }

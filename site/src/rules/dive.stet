@@ -102,7 +102,14 @@ pub fn Dive.is_past_balancing(self) -> Bool {
     }
   }
 
-  // Without the warning, an end that's said to need more air has room for it.
+  // Without the warning, there's room for air that would lift her, if each hold can outdo its load.
+  claim if not result and @wreck.load.bow < @room().bow and @wreck.load.stern < @room().stern {
+    any bow in @air().bow..=@room().bow {
+      any stern in @air().stern..=@room().stern { would_lift(bow, stern, @wreck.load) }
+    }
+  }
+
+  // And an end that's said to need more air has room for it.
   claim if not result {
     match @verdict() {
       :bow_down(short) => @air().bow + short <= @room().bow
@@ -159,6 +166,7 @@ pub fn Dive.blow(edit self, puff: Puff) -> Bool {
 // The pufferfish turn once each puff has settled, unless the boat is already lifting. So a puff
 // always meets the reef that the player saw.
 pub fn Dive.tick(edit self) -> List<Event> {
+  claim Sea.tick.calls.size == 1
   claim @puffs == old @puffs
   claim if @have_fish_turned and not old @have_fish_turned { not @has_lift() }
 

@@ -41,7 +41,7 @@ spec fn is_overflow(bubble: Bubble, pocket: Pocket) -> Bool {
 }
 
 spec fn comes_from(bubble: Bubble, earlier: Bubble, pockets: [Pocket]) -> Bool {
-  earlier.may_become(bubble)
+  (earlier.may_become(bubble) and bubble != earlier)
     or (earlier.motion is :sliding(i) and 0 <= i < pockets.size and is_overflow(bubble, pockets[i]))
 }
 
@@ -97,7 +97,7 @@ pub fn Sea.tick(edit self) -> List<Event> {
   claim every i in 0..@pockets.size { @pockets[i].kind == (old @pockets)[i].kind }
   claim if old @is_still() { identical(self, old self) }
 
-  // Each bubble has kept to its course, or is overflowing from a pocket that air has just reached.
+  // Each bubble has moved on its course, or is overflowing from a pocket that air has just reached.
   claim every bubble in @bubbles {
     any earlier in old @bubbles { comes_from(bubble, earlier, @pockets) }
   }
