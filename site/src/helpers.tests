@@ -1,10 +1,20 @@
 // Steps that the page tests share. Places are given in the sea's own units.
-import test_tabs { BrowserTab, TestColor, becomes_true, css, open_tab, wait }
+import test_tabs { BrowserTab, TestColor, becomes_true, css, open_blank_tab, open_tab, wait }
 
 pub fn sea() -> Text { css("canvas") }
 
 pub fn open_game() -> BrowserTab {
   tab = open_tab("/")
+  tab.set_frame_rate(4)
+  wait(600ms)
+  tab
+}
+
+// The window has this size from the start, which isn't the same as being resized to it.
+pub fn open_in_window(width: Int, height: Int, pixel_ratio: F64 = 1.0) -> BrowserTab {
+  tab = open_blank_tab()
+  tab.resize(width, height, pixel_ratio: pixel_ratio)
+  tab.visit("/")
   tab.set_frame_rate(4)
   wait(600ms)
   tab

@@ -1,5 +1,8 @@
 import test_tabs { css, wait }
-import ./helpers { click_sea, color, counts, holds, on_screen, open_game, point, sea, settle }
+import ./helpers {
+  click_sea, color, counts, holds, on_screen, open_game, open_in_window, point, sea, settle,
+  shows_air,
+}
 
 with test_tabs
 
@@ -101,4 +104,11 @@ test "the dolphin turns to face a puff that's blown behind it all at once" {
 
   // Its beak stays at an x of 440, so its body is now to the right of that.
   expect color(tab, 495, 626).r > 120 and color(tab, 385, 660).r < 60
+}
+
+// The sea is 300 pixels wide here, which is also the width that a canvas is born with.
+test "the whole sea is drawn in a window that's 320 wide" {
+  tab = open_in_window(320, 568)
+  expect shows_air(tab, 580, 444)
+  expect tab.attribute(sea(), "height") == "253"
 }
