@@ -1,4 +1,4 @@
-import test_tabs { css, wait }
+import test_tabs { BrowserTab, css, wait }
 import ./helpers {
   click_sea, color, counts, holds, on_screen, open_game, open_in_window, point, sea, settle,
   shows_air,
@@ -111,4 +111,28 @@ test "the whole sea is drawn in a window that's 320 wide" {
   tab = open_in_window(320, 568)
   expect shows_air(tab, 580, 444)
   expect tab.attribute(sea(), "height") == "253"
+}
+
+test "at any width and sharpness, the picture fills the canvas without being stretched" {
+  set_time_limit(2m)
+  (width, pixel_ratio) = (each(170, 220, 320, 411, 1000), each(1.0, 1.5, 3.0))
+  tab = open_in_window(width, 800, pixel_ratio: pixel_ratio)
+  expect_whole_picture(tab)
+  tab.resize(width + 150, 800, pixel_ratio: pixel_ratio)
+  wait(500ms)
+  expect_whole_picture(tab)
+}
+
+fn expect_whole_picture(tab: BrowserTab) {
+  (width, height) = (canvas_pixels(tab, "width"), canvas_pixels(tab, "height"))
+  expect (height - width * 760.0 / 900.0).abs() <= 0.5
+
+  // The dolphin's back is where a press would find it.
+  expect color(tab, 392, 650).r > 110
+}
+
+// A canvas that hasn't been given a size is 300 by 150.
+fn canvas_pixels(tab: BrowserTab, side: Str) -> F64 {
+  given = tab.attribute(sea(), side) else return if side == "width" { 300.0 } else { 150.0 }
+  given.to_float() else panic("a canvas's size is a number")
 }
