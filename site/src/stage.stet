@@ -127,10 +127,8 @@ fn animate(canvas: HTMLCanvasElement) {
 fn fit(canvas: HTMLCanvasElement) -> F64 {
   width = (F64(canvas.client_width) * min(window.device_pixel_ratio, 2.0)).to_int_clamped(1, 2400)
   scale = F64(width) / picture_width
-  if canvas.width != width {
-    canvas.width = width
-    canvas.height = (picture_height * scale).round()
-  }
-
+  height = (picture_height * scale).round().to_int_clamped()
+  if canvas.width != width { canvas.width = width }
+  if canvas.height != height { canvas.height = height }
   scale
 }
