@@ -1,7 +1,7 @@
 import test_tabs { BrowserTab, css, wait }
 import ./helpers {
-  click_sea, color, counts, holds, on_screen, open_game, open_in_window, point, sea, settle,
-  shows_air,
+  click_sea, color, counts, holds, is_in_window, on_screen, open_game, open_in_window, point, sea,
+  settle, shows_air,
 }
 
 with test_tabs
@@ -135,4 +135,10 @@ fn expect_whole_picture(tab: BrowserTab) {
 fn canvas_pixels(tab: BrowserTab, side: Str) -> F64 {
   given = tab.attribute(sea(), side) else return if side == "width" { 300.0 } else { 150.0 }
   given.to_float() else panic("a canvas's size is a number")
+}
+
+// A finger on the sea aims and doesn't scroll, so what's off the screen here is out of reach.
+test "a phone on its side shows the dolphin and the Puff button" {
+  tab = open_in_window(667, 375)
+  expect is_in_window(tab, sea(), 667, 375) and is_in_window(tab, "Puff 6 units", 667, 375)
 }
