@@ -142,3 +142,15 @@ test "a phone on its side shows the dolphin and the Puff button" {
   tab = open_in_window(667, 375)
   expect is_in_window(tab, sea(), 667, 375) and is_in_window(tab, "Puff 6 units", 667, 375)
 }
+
+test "in any window the whole sea fits, and a finger has room to scroll to the rest" {
+  set_time_limit(2m)
+  tab = open_game()
+  (fingertip, width) = (40.0, each(320, 400, 480, 568, 620, 667, 760, 800, 1024))
+  for height in 200..1100 by 60 {
+    tab.resize(width, height)
+    box = tab.bounding_box(sea())
+    expect box.height <= F64(height) and not tab.overflows_horizontally(css("html"))
+    expect F64(width) - box.width >= 2.0 * fingertip or F64(height) - box.height >= fingertip
+  }
+}
