@@ -18,7 +18,7 @@ html, body { background: var(--deep); }
 
 /* The sea is as large as the window allows, and the rest stands in a column beside it. */
 main {
-  --side: 320px;
+  --side: clamp(280px, 42vw, 320px);
   display: grid;
   grid-template-columns: minmax(0, calc((100dvh - 32px) * 900 / 760)) var(--side);
   grid-template-rows: repeat(5, auto) 1fr;
@@ -165,7 +165,7 @@ button.primary { border: 0; background: var(--gold); color: #2b2003; font-weight
 @keyframes surface { from { opacity: 0; translate: 0 16px; } }
 @media (prefers-reduced-motion: reduce) { .outcome { animation: none; } }
 
-@media (max-width: 760px), (max-aspect-ratio: 1/1) {
+@media (max-width: 620px), (max-aspect-ratio: 1/1) {
   main {
     grid-template: none / minmax(0, 760px);
     align-content: start;
@@ -175,4 +175,12 @@ button.primary { border: 0; background: var(--gold); color: #2b2003; font-weight
 
   .stage { grid-area: auto; }
   h2 { font-size: 1.4rem; }
+
+  /* A finger on the sea aims, so some of the window has to be left to scroll by. */
+  canvas { max-width: calc(80dvh * 900 / 760); margin-inline: auto; }
+}
+
+@media (max-height: 420px) {
+  h2 { font-size: 1.4rem; }
+  .outcome { bottom: 12px; gap: 6px; padding: 12px; }
 }
