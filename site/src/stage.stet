@@ -58,12 +58,11 @@ pub view Stage() {
 }
 
 fn follow(event: PointerEvent) {
-  if event.touch or event.pen {
-    game.aim_at(place_of(event))
-  } else {
-    game.hover_at(place_of(event))
-  }
+  if drags_aim(event) { game.aim_at(place_of(event)) } else { game.hover_at(place_of(event)) }
 }
+
+// Whether the aim stays where this pointer leaves it. Otherwise it's only borrowed.
+fn drags_aim(event: PointerEvent) -> Bool { event.touch or event.pen }
 
 fn place_of(event: PointerEvent) -> Point {
   scale = picture_width / event.width

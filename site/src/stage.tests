@@ -53,6 +53,11 @@ test "a mouse on its way to the button doesn't take the aim with it" {
   expect counts(tab) == ["0", "7", "0"]
 }
 
+// A test's tab has no pen, so this asks about the event that a browser sends for one.
+test "nor does a pen that's been lifted off the glass" {
+  expect not drags_aim(PointerEvent { pen: true, pressure: 0.0 })
+}
+
 test "the wheel changes the puff's size" {
   tab = open_game()
   tab.scroll_by(sea(), 0.0, -100.0)
