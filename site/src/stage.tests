@@ -58,6 +58,14 @@ test "nor does a pen that's been lifted off the glass" {
   expect not drags_aim(PointerEvent { pen: true, pressure: 0.0 })
 }
 
+// Some screens give a finger no pressure, but a finger is only ever heard while it's on the glass.
+test "only a finger or a pen that's on the glass drags the aim" (force: u8) {
+  pressure = F64(force) / 255.0
+  expect drags_aim(PointerEvent { touch: true, pressure })
+  expect drags_aim(PointerEvent { pen: true, pressure }) == (force != 0)
+  expect not drags_aim(PointerEvent { pressure })
+}
+
 test "the wheel changes the puff's size" {
   tab = open_game()
   tab.scroll_by(sea(), 0.0, -100.0)
