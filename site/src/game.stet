@@ -26,7 +26,8 @@ pub live can_undo = @history.can_undo()
 pub var size: PuffSize = 6
 var aim = first_aim(@wreck)
 
-// A mouse only borrows the aim, so that it isn't dragged along on the way to a button.
+// A mouse or a lifted pen only borrows the aim, so that it isn't dragged along on the way to a
+// button.
 var hover: Point? = none
 
 pub live puff = Puff { aim: @hover else @aim, size: @size }

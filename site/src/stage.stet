@@ -22,7 +22,7 @@ pub view Stage() {
   // A finger hides what it points at, so it only aims, and the Puff button does the rest.
   fn press(event: PointerEvent) {
     @is_mouse = not (event.touch or event.pen)
-    follow(event)
+    if @is_mouse { game.hover_at(place_of(event)) } else { game.aim_at(place_of(event)) }
   }
 
   // The second half of a double click may be meant for a button that has just gone.
@@ -62,7 +62,7 @@ fn follow(event: PointerEvent) {
 }
 
 // Whether the aim stays where this pointer leaves it. Otherwise it's only borrowed.
-fn drags_aim(event: PointerEvent) -> Bool { event.touch or event.pen }
+fn drags_aim(event: PointerEvent) -> Bool { event.touch or (event.pen and event.pressure > 0.0) }
 
 fn place_of(event: PointerEvent) -> Point {
   scale = picture_width / event.width
