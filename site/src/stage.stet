@@ -33,8 +33,10 @@ pub view Stage() {
     game.blow()
   }
 
-  fn turn_wheel(distance: F64) {
-    @wheel_turn += distance
+  fn turn_wheel(event: PointerEvent) {
+    if not sizes_puff(event) { return }
+    event.prevent_default()
+    @wheel_turn += event.dy
     if @wheel_turn.abs() < wheel_step { return }
     game.choose_size(game.size + (if @wheel_turn < 0.0 { 1 } else { -1 }))
     @wheel_turn = 0.0
@@ -52,7 +54,7 @@ pub view Stage() {
     on.pointermove={follow(event)}
     on.pointerleave={game.hover_at(none)}
     on.click={click(event)}
-    on.wheel.prevent={turn_wheel(event.dy)}
+    on.wheel={turn_wheel(event)}
     on.keydown={press_key(event)}
   ></canvas>
 }
@@ -63,6 +65,8 @@ fn follow(event: PointerEvent) {
 
 // Whether the aim stays where this pointer leaves it. Otherwise it's only borrowed.
 fn drags_aim(event: PointerEvent) -> Bool { event.touch or (event.pen and event.pressure > 0.0) }
+
+fn sizes_puff(_wheel: PointerEvent) -> Bool { true }
 
 fn place_of(event: PointerEvent) -> Point {
   scale = picture_width / event.width

@@ -72,6 +72,20 @@ test "the wheel changes the puff's size" {
   expect tab.is_visible("Puff 7 units")
 }
 
+test "the wheel doesn't scroll the page as well" {
+  tab = open_in_window(360, 560)
+  top = tab.bounding_box(sea()).y
+  tab.scroll_by(sea(), 0.0, 100.0)
+  expect tab.value("Puff size") == "5" and tab.bounding_box(sea()).y == top
+  tab.scroll_by(css(".tip"), 0.0, 100.0)
+  expect tab.bounding_box(sea()).y < top
+}
+
+// A test's tab sends no held keys with its wheel, so this asks about the event itself.
+test "the wheel with Ctrl is left to the browser, which zooms" {
+  expect not sizes_puff(PointerEvent { dy: -100.0, ctrl: true })
+}
+
 test "the keys go back to the sea after the help, and after the Puff button" {
   tab = open_game()
   tab.click("How to play")
