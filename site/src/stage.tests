@@ -86,6 +86,28 @@ test "the wheel with Ctrl is left to the browser, which zooms" {
   expect not sizes_puff(PointerEvent { dy: -100.0, ctrl: true })
 }
 
+test "the wheel sizes the puff unless one of the browser's own keys is held" (
+  ctrl: Bool,
+  alt: Bool,
+  meta: Bool,
+  shift: Bool,
+) {
+  wheel = PointerEvent { dy: 100.0, ctrl, alt, meta, shift }
+  expect sizes_puff(wheel) == not [ctrl, alt, meta].has(true)
+}
+
+test "nor does a key aim, size or spend a puff while one of those is held" {
+  tab = open_game()
+  held = each("ctrl", "alt", "meta")
+  for key in List.filled(5, "left") + ["x", "space", "enter"] { tab.press("{held}+{key}") }
+  expect tab.value("Puff size") == "6" and tab.is_visible("5 breaths left")
+
+  // The aim is still under the ledge, which has room for all but one of these.
+  tab.click("Puff 6 units")
+  settle(tab)
+  expect holds(tab) == ["0", "1"]
+}
+
 test "the keys go back to the sea after the help, and after the Puff button" {
   tab = open_game()
   tab.click("How to play")
