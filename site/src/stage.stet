@@ -66,7 +66,8 @@ fn follow(event: PointerEvent) {
 // Whether the aim stays where this pointer leaves it. Otherwise it's only borrowed.
 fn drags_aim(event: PointerEvent) -> Bool { event.touch or (event.pen and event.pressure > 0.0) }
 
-fn sizes_puff(_wheel: PointerEvent) -> Bool { true }
+// With one of these keys held, the wheel is the browser's. A trackpad's pinch comes with Ctrl.
+fn sizes_puff(wheel: PointerEvent) -> Bool { not (wheel.ctrl or wheel.alt or wheel.meta) }
 
 fn place_of(event: PointerEvent) -> Point {
   scale = picture_width / event.width
