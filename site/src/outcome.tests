@@ -1,5 +1,5 @@
 import test_tabs { css, wait }
-import ./helpers { click_sea, color, counts, holds, open_game, puff, sea }
+import ./helpers { click_sea, color, counts, holds, open_game, puff, sea, settle }
 
 with test_tabs
 
@@ -40,4 +40,24 @@ test "Undo takes back one breath at a time, even one that's still rising" {
   expect counts(tab) == ["0", "4", "0"] and tab.is_visible("4 breaths left")
   tab.click("Undo")
   expect holds(tab) == ["0", "0"] and tab.is_disabled("Undo")
+}
+
+test "holding Space for the last breath doesn't throw the dive away" {
+  tab = open_game()
+  for _ in 0..4 { puff(tab, 370, 580, 2) }
+  tab.key_down("space")
+  settle(tab)
+  tab.key_repeat("space")
+  tab.key_up("space")
+  expect tab.texts(css(".breaths h3")) == ["0 breaths left"] and tab.is_enabled("Undo")
+}
+
+test "a click on the sea as the boat lifts doesn't press a button that's still unseen" {
+  tab = open_game()
+  puff(tab, 370, 580, 7)
+  puff(tab, 480, 580, 5)
+
+  // Next wreck will be here.
+  click_sea(tab, 520, 665)
+  expect tab.texts(css("header h2")) == ["Puddle Duck"]
 }
