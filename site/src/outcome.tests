@@ -1,5 +1,5 @@
-import test_tabs { css, wait }
-import ./helpers { click_sea, color, counts, holds, open_game, puff, sea, settle }
+import test_tabs { BrowserTab, css, wait }
+import ./helpers { click_sea, color, counts, holds, open_game, point, puff, sea, settle }
 
 with test_tabs
 
@@ -60,4 +60,46 @@ test "a click on the sea as the boat lifts doesn't press a button that's still u
   // Next wreck will be here.
   click_sea(tab, 520, 665)
   expect tab.texts(css("header h2")) == ["Puddle Duck"]
+}
+
+// Plays all but the last puff of a dive, and aims that one.
+fn before_last_puff(is_won: Bool) -> BrowserTab {
+  tab = open_game()
+  for size in (if is_won { List.filled(1, 7) } else { List.filled(4, 1) }) {
+    puff(tab, 370, 580, size)
+  }
+
+  tab.type("Puff size", "5")
+  tab.focus(sea())
+  point(tab, 480, 580)
+  tab
+}
+
+test "however a dive ends, the card is pressed by a new keystroke and not by a held one" {
+  (is_won, key) = (each(true, false), each("space", "enter"))
+  tab = before_last_puff(is_won)
+  tab.key_down(key)
+  settle(tab)
+  for _ in 0..4 {
+    tab.key_repeat(key)
+    wait(500ms)
+  }
+
+  tab.key_up(key)
+  expect tab.is_visible(css(".outcome")) and not tab.is_visible("5 breaths left")
+  tab.press(key)
+  expect not tab.is_visible(css(".outcome")) and tab.is_visible("5 breaths left")
+}
+
+test "while the boat starts to rise, the keys and all the deep water are still the sea's" {
+  tab = before_last_puff(true)
+  tab.press("space")
+  settle(tab)
+  match each("space", "enter", "click") {
+    "click" => for x in 300..=600 by 100 { click_sea(tab, x, 665) }
+    key => tab.press(key)
+  }
+
+  wait(1s)
+  expect tab.texts(css(".outcome h2")) == ["Puddle Duck is afloat!"]
 }
