@@ -156,10 +156,9 @@ button.primary { border: 0; background: var(--gold); color: #2b2003; font-weight
   background: var(--deep);
   box-shadow: 0 10px 40px rgb(0 0 0 / 0.4);
   text-align: center;
-  animation: surface 0.4s backwards;
+  animation: surface 0.4s;
 }
 
-.outcome.raised { animation-delay: 0.6s; }
 .outcome footer { display: flex; flex-wrap: wrap; justify-content: center; gap: 8px; }
 
 @keyframes surface { from { opacity: 0; translate: 0 16px; } }

@@ -5,19 +5,39 @@ import ./panel { advice }
 import ./rules/logbook { pearls_per_wreck }
 import ./rules/wrecks { wrecks }
 
+// The boat has this long to start rising before the card comes.
+const pause_after_win = 600ms
+
 pub view Outcome() {
   match game.phase {
-    :raised => <Raised/>
+    :raised => <Later pause={pause_after_win}><Raised/></Later>
     :out_of_breath => <OutOfBreath/>
     :aiming | :bubbling => {}
   }
+}
+
+// Draws nothing until the pause is over. A style that hid a button would leave it to be pressed.
+view Later(pause: Duration, children: view()) {
+  var is_due = false
+
+  task count_down {
+    await sleep(pause)
+    @is_due = true
+  }
+
+  if @is_due { children() }
+}
+
+// The card takes the focus, and Space may still be down from the last puff.
+fn ignore_held_space(event: KeyEvent) {
+  if event.repeat and event.key == " " { event.prevent_default() }
 }
 
 view Raised() {
   live effort = game.dive.effort()
   live next = game.logbook.next_sunk(wrecks, game.wreck_index)
 
-  <section class="outcome raised" aria-label="Outcome">
+  <section class="outcome" aria-label="Outcome" on.keydown={ignore_held_space(event)}>
     <h2>"{game.wreck.name} is afloat!"</h2>
     <p>
       "You used {@effort.breaths.with_noun("breath", "breaths")} and {@effort.air} units of air."
@@ -39,7 +59,7 @@ view Raised() {
 }
 
 view OutOfBreath() {
-  <section class="outcome" aria-label="Outcome">
+  <section class="outcome" aria-label="Outcome" on.keydown={ignore_held_space(event)}>
     <h2>"Out of breath"</h2>
     <p>{advice(game.dive)}</p>
     <footer>
