@@ -1,5 +1,5 @@
 import test_tabs { css, wait }
-import ./helpers { color, counts, holds, open_game, puff, shows_air }
+import ./helpers { color, counts, holds, is_in_window, open_game, open_in_window, puff, shows_air }
 
 with test_tabs
 
@@ -161,4 +161,11 @@ test "an arrow stands beside the higher lip, and not the lower" {
   tab = open_game()
   expect [496, 497, 498].any(x => color(tab, x, 462).r > 120)
   expect [682, 683, 684].all(x => color(tab, x, 492).r < 120)
+}
+
+test "on a small phone, the help opens at its beginning" {
+  tab = open_in_window(320, 568)
+  tab.click("How to play")
+  wait(500ms)
+  expect is_in_window(tab, css(".help h2"), 320, 568)
 }
