@@ -131,6 +131,9 @@ button.primary { border: 0; background: var(--gold); color: #2b2003; font-weight
 .help ul { margin: 0; }
 .help b { color: var(--gold); }
 
+/* This has the focus, so the help would otherwise open scrolled to its end. */
+.help .primary { position: sticky; bottom: 0; box-shadow: 0 12px 0 20px var(--panel); }
+
 .progress { display: grid; gap: 10px; }
 .goals { display: flex; justify-content: center; gap: 14px; margin: 0; padding: 0; list-style: none; }
 .goals li { display: flex; align-items: center; gap: 5px; margin: 0; color: var(--mist); font-size: 0.84rem; }
