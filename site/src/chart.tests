@@ -1,4 +1,4 @@
-import test_tabs { css, open_tab, wait }
+import test_tabs { css, open_tab, role, wait }
 import ./helpers { click_sea, counts, open_game, puff, settle }
 import ./rules/solutions { quick_solutions }
 
@@ -97,4 +97,16 @@ test "the whole fleet can be raised with the mouse" {
   // Marigold, Wandering Star and Domino each take another way to earn the pearl for air.
   expect tab.texts(css(".finale")) == ["The whole fleet is up, and you have 24 of 27 pearls."]
   expect not tab.is_visible("Next wreck")
+}
+
+test "the keyboard can learn each wreck's name without giving up the dive" {
+  tab = open_game()
+  tab.focus("Puddle Duck")
+  for wreck in wrecks[1..] {
+    tab.press("tab")
+    wait(500ms)
+    expect tab.texts(role(:tooltip)) == ["{wreck.name}: 0 of 3 pearls"]
+  }
+
+  expect tab.texts(css("header h2")) == ["Puddle Duck"]
 }

@@ -35,6 +35,25 @@ test "the arrow keys aim, and Space puffs" {
   expect holds(tab) == ["6", "0"]
 }
 
+test "the keys can aim as finely as the mouse, and the help says how" {
+  tab = open_game()
+  tab.type("Puff size", "1")
+  tab.focus(sea())
+
+  // The ledge begins at an x of 510, and the stern is above the water beside it.
+  for _ in 0..4 { tab.press("left") }
+  tab.press("space")
+  settle(tab)
+  expect holds(tab) == ["0", "0"]
+  tab.press("shift+left")
+  tab.press("space")
+  settle(tab)
+  expect holds(tab) == ["0", "1"]
+
+  tab.press("?")
+  expect tab.has_text(css(".help"), "Shift")
+}
+
 test "a finger only aims, and the button puffs there" {
   tab = open_game()
   tab.finger_down(sea(), on_screen(tab, 370), on_screen(tab, 580))
