@@ -1,6 +1,7 @@
 // A puzzle in which a dolphin raises sunken boats with puffs of air.
 import icons { Icon }
 import widgets/shortcuts
+import widgets/tooltips
 import ./chart { Chart, Goals }
 import ./commands { Order, commands }
 import ./game
@@ -45,6 +46,7 @@ view Page() {
     <AirCount/>
     <footer class="progress"><Goals/><Chart/></footer>
     if @is_help_open { <Help on.close={close_help()}/> }
+    <tooltips.Tooltips/>
   </main>
 }
 

@@ -10,7 +10,7 @@ pub view Chart() {
       <button
         aria-label={wreck.name}
         aria-current={index == game.wreck_index}
-        title="{wreck.name}: {won} of {pearls_per_wreck} pearls"
+        data-tip="{wreck.name}: {won} of {pearls_per_wreck} pearls"
         on.click={game.visit(index)}
       >
         "{index + 1}"

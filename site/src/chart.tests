@@ -39,7 +39,7 @@ test "pearls are won by the dive's own figures, and are still there after a relo
 
   tab.reload()
   expect tab.texts(css("header h2")) == ["Marigold"] and tab.count(css(".goals li.won")) == 0
-  expect tab.attribute("Puddle Duck", "title") == "Puddle Duck: 2 of 3 pearls"
+  expect tab.attribute("Puddle Duck", "data-tip") == "Puddle Duck: 2 of 3 pearls"
   expect tab.count(css(".chart .won")) == 2
 }
 
@@ -58,7 +58,7 @@ test "a logbook that was saved earlier keeps its pearls, even after a worse dive
   for (x, size) in [(370, 4), (370, 4), (480, 6)] { puff(tab, x, 580, size) }
   wait(2s)
   expect tab.is_visible("You used 3 breaths and 14 units of air.")
-  expect tab.attribute("Puddle Duck", "title") == "Puddle Duck: 3 of 3 pearls"
+  expect tab.attribute("Puddle Duck", "data-tip") == "Puddle Duck: 3 of 3 pearls"
 }
 
 test "two tabs that dive at the same time keep each other's pearls" {
@@ -73,8 +73,8 @@ test "two tabs that dive at the same time keep each other's pearls" {
   for tab in [first, second] { settle(tab) }
   wait(1s)
   for tab in [first, second] {
-    expect tab.attribute("Puddle Duck", "title") == "Puddle Duck: 2 of 3 pearls"
-    expect tab.attribute("Oyster Girl", "title") == "Oyster Girl: 3 of 3 pearls"
+    expect tab.attribute("Puddle Duck", "data-tip") == "Puddle Duck: 2 of 3 pearls"
+    expect tab.attribute("Oyster Girl", "data-tip") == "Oyster Girl: 3 of 3 pearls"
   }
 }
 
@@ -106,6 +106,10 @@ test "the keyboard can learn each wreck's name without giving up the dive" {
     tab.press("tab")
     wait(500ms)
     expect tab.texts(role(:tooltip)) == ["{wreck.name}: 0 of 3 pearls"]
+
+    // A screen reader is told the same.
+    id = tab.attribute(wreck.name, "aria-describedby") else ""
+    expect tab.has_text(css("#{id}"), "{wreck.name}: 0 of 3 pearls")
   }
 
   expect tab.texts(css("header h2")) == ["Puddle Duck"]

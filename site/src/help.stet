@@ -9,7 +9,8 @@ pub view Help(on.close) {
     <h2>"How to play"</h2>
     <p>
       "Point and click to puff. On a touch screen, drag to aim and then press Puff. The arrow keys "
-      "and Space work too, and the wheel changes the size. A big puff is wider, and doesn't carry as far."
+      "and Space work too, with Shift for a finer aim. The wheel changes the size. A big puff is "
+      "wider, and doesn't carry as far."
     </p>
     <ul>
       <li>
