@@ -42,13 +42,16 @@ pub spec fn Bubble.may_become(self, next: Bubble) -> Bool {
   }
 }
 
+// Whether the bubble is within one tick's rise of the surface.
+pub spec fn Bubble.is_at_surface(self) -> Bool { @motion == :rising and @at.y <= surface_y + 4 }
+
 spec fn grid_distance(a: Point, b: Point) -> Int { (a.x - b.x).abs() + (a.y - b.y).abs() }
 
 pub fn Bubble.next_move(self, pockets: [Pocket], currents: [Current]) -> Move {
   claim match result {
     :goes_on(moved) => @may_become(moved) and moved != self
     :enters(index) => @motion == :sliding(index)
-    :surfaces => @motion == :rising and @at.y <= surface_y + 4
+    :surfaces => @is_at_surface()
   }
 
   // No bubble is ever stuck. Until its motion changes, each tick takes it nearer to where it's

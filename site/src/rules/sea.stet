@@ -102,10 +102,18 @@ pub fn Sea.tick(edit self) -> List<Event> {
     any earlier in old @bubbles { comes_from(bubble, earlier, @pockets) }
   }
 
+  // Air is lost only at the surface, and a pocket gains only air that was sliding under it.
+  claim @lost <= old @lost + (old @bubbles).count(bubble => bubble.is_at_surface())
+  claim every i in 0..@pockets.size {
+    @pockets[i].held
+      <= (old @pockets)[i].held + (old @bubbles).count(bubble => bubble.motion == :sliding(i))
+  }
+
   var events = List<Event>(), loose = List<Bubble>()
   for done, bubble in @bubbles {
     invariant @total
       == @bubbles.size - done + loose.size + @pockets.sum(pocket => pocket.held) + @lost
+    invariant @lost <= old @lost + @bubbles[..done].count(earlier => earlier.is_at_surface())
 
     match bubble.next_move(@pockets, @currents) {
       :goes_on(moved) => loose.push(moved)
