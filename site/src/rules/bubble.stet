@@ -67,6 +67,15 @@ pub fn Bubble.next_move(self, pockets: [Pocket], currents: [Current]) -> Move {
     }
   }
 
+  // A rising bubble never goes on into rock, and is only stopped by a pocket that it has reached.
+  claim if @motion == :rising and result is :goes_on(moved) {
+    (moved.at.x - @at.x).abs() <= 8 and match moved.motion {
+      :sliding(index) => pockets[index].is_met_at(moved.at.x, @at.y - 4)
+      else => moved.at.y == @at.y - 4
+        and (every pocket in pockets { not pocket.is_met_at(moved.at.x, moved.at.y) })
+    }
+  }
+
   match @motion {
     :thrown(from, to, age) => :goes_on(fly(from, to, age + 1))
     :rising => rise(@at, pockets, currents)

@@ -108,6 +108,13 @@ fn Pocket.most_kept(self) -> Int {
 // The y at which a rising bubble is stopped, by the pocket's ceiling or by its air.
 pub fn Pocket.underside_at(self, x: Int) -> Int { max(@arch.ceiling_at(x), @waterline) }
 
+// Whether the place is in the pocket's rock or in its air, edges included.
+pub spec fn Pocket.is_met_at(self, x: Int, y: Int) -> Bool {
+  @arch.left.x <= x <= @arch.right.x
+    and y >= @arch.top_at(x)
+    and (y <= @arch.ceiling_at(x) or y <= @waterline)
+}
+
 pub fn Pocket.receive(edit self) -> Arrival {
   claim (result is :tipped(_, _)) == (@kind == :shell and old @held + 1 >= old @capacity())
   claim match result {
