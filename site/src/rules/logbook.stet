@@ -83,9 +83,19 @@ pub fn Logbook.pearl_count(self, wrecks: [Wreck]) -> Int {
 
 // The first wreck that's still sunk, looking from `start` and then from the beginning.
 pub fn Logbook.next_sunk(self, wrecks: [Wreck], start: Int) -> Int? {
+  require 0 <= start < wrecks.size
   claim if result is some(index) { not @bests.has(wrecks[index].name) }
 
+  // The whole fleet is never said to be up while a wreck is sunk.
+  claim if result is none {
+    every wreck in wrecks { @bests.has(wreck.name) }
+  }
+
   for step in 0..wrecks.size {
+    invariant every i in 0..wrecks.size {
+      if start <= i < start + step or i + wrecks.size < start + step { @bests.has(wrecks[i].name) }
+    }
+
     index = (start + step) % wrecks.size
     if not @bests.has(wrecks[index].name) { return index }
   }
