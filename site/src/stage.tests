@@ -222,3 +222,18 @@ test "in any window the whole sea fits, and a finger has room to scroll to the r
     expect F64(width) - box.width >= 2.0 * fingertip or F64(height) - box.height >= fingertip
   }
 }
+
+// The puff flies for 24 ticks, and then rises 4 a tick from 580 to the surface at 70. That's 152
+// ticks, or 2.53 s.
+test "air moves at the same speed whatever the screen's frame rate" {
+  set_time_limit(2m)
+  tab = open_game()
+  tab.set_frame_rate(each(8, 25, 90))
+  tab.type("Puff size", "1")
+  wait(500ms)
+  click_sea(tab, 250, 580)
+  wait(2300ms)
+  expect counts(tab) == ["1", "1", "0"]
+  wait(400ms)
+  expect counts(tab) == ["0", "1", "1"]
+}
