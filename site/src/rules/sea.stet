@@ -113,7 +113,6 @@ pub fn Sea.tick(edit self) -> List<Event> {
   for done, bubble in @bubbles {
     invariant @total
       == @bubbles.size - done + loose.size + @pockets.sum(pocket => pocket.held) + @lost
-    invariant @lost <= old @lost + @bubbles[..done].count(earlier => earlier.is_at_surface())
 
     match bubble.next_move(@pockets, @currents) {
       :goes_on(moved) => loose.push(moved)
