@@ -1,5 +1,10 @@
 import test_tabs { BrowserTab, css }
 import ./helpers { holds, open_game, puff }
+import ./rules/boat { Ends }
+import ./rules/helpers as dives { play, puff_at }
+import ./rules/space { Point }
+import ./rules/wreck { Wreck }
+import ./rules/wrecks { wrecks }
 
 fn status(tab: BrowserTab) -> Text { tab.texts(css(".boat [role=status]")).join("") }
 
@@ -19,4 +24,81 @@ test "an end that's dragging isn't green, even with air for its load" with test_
   puff(tab, 480, 600, 10)
   expect holds(tab) == ["6", "10"] and status(tab) == "She's uneven. Her bow needs 3 more."
   expect green_gauges(tab) == ["Stern"]
+}
+
+const hold_room = 18
+
+// Every way of topping up the holds that would lift her, found by trying them all.
+fn top_ups(air: Ends, load: Ends) -> List<Ends> {
+  var found = List<Ends>()
+  for bow in air.bow..=hold_room {
+    for stern in air.stern..=hold_room {
+      (at_bow, at_stern) = (bow - load.bow, stern - load.stern)
+      if at_bow + at_stern > 0 and (at_bow - at_stern).abs() <= 2 {
+        found.push(Ends { bow: bow - air.bow, stern: stern - air.stern })
+      }
+    }
+  }
+
+  found
+}
+
+fn advice_by_search(air: Ends, load: Ends) -> Text {
+  ways = top_ups(air, load)
+  if ways.is_empty() {
+    return "One end has more air than the other could ever balance."
+  }
+
+  bow = ways.map(way => way.bow).min() else panic("there's a way")
+  stern = ways.map(way => way.stern).min() else panic("there's a way")
+  is_enough = ways.has(Ends { bow, stern })
+  if bow + stern == 0 {
+    return if is_enough { "She floats!" } else { "She needs 1 more, at either end." }
+  }
+
+  start = if air.total() > load.total() { "She's uneven. Her" } else { "Her" }
+  first = if bow > 0 { "bow needs {bow}" } else { "stern needs {stern}" }
+  second = if bow > 0 and stern > 0 { " and her stern {stern}" } else { "" }
+  last = if is_enough { "" } else { ", and then 1 at either end" }
+  "{start} {first} more{second}{last}."
+}
+
+// The dive is in open water, and ends early if the boat lifts on the way to this much air.
+fn dive_toward(air: Ends, wreck: Wreck) -> Dive {
+  dolphin = Point { x: wreck.mast_x, y: 400 }
+  var dive = Dive(Wreck { ..wreck, dolphin, reef: [], currents: [] })
+  for (side, units) in [(-70, air.bow), (70, air.stern)] {
+    for size in [min(units, 10), units - 10] {
+      if size > 0 and dive.phase() == :aiming {
+        play(edit dive, [puff_at(dolphin.x + side, dolphin.y, size)])
+      }
+    }
+  }
+
+  dive
+}
+
+test "for every load and any air in the holds, the advice names the least that would lift her" {
+  wreck = wrecks[each(0..wrecks.size)]
+  for bow in 0..=hold_room {
+    for stern in 0..=hold_room {
+      dive = dive_toward(Ends { bow, stern }, wreck)
+      expect dive.air() == Ends { bow, stern } or dive.phase() == :raised
+      expect advice(dive) == advice_by_search(dive.air(), wreck.load)
+    }
+  }
+}
+
+test "a gauge is green exactly when she could lift with no more air at its end" with test_tabs {
+  set_time_limit(2m)
+  tab = open_game()
+  bow = each(5, 6, 7, 10)
+  puff(tab, 370, 600, bow)
+  for stern in [4, 5, 6, 10] {
+    puff(tab, 480, 600, stern)
+    ways = top_ups(Ends { bow, stern }, wrecks[0].load)
+    expect green_gauges(tab).has("Bow") == ways.any(way => way.bow == 0)
+    expect green_gauges(tab).has("Stern") == ways.any(way => way.stern == 0)
+    tab.click("Undo")
+  }
 }

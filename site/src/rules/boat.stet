@@ -32,6 +32,11 @@ pub fn judge(air: Ends, load: Ends) -> Verdict {
   claim (result is :too_heavy(_)) == (air.bow + air.stern <= load.bow + load.stern)
   claim if result is :too_heavy(short) { air.bow + air.stern + short == load.bow + load.stern + 1 }
 
+  // The air that she's said to be short of would lift her.
+  claim if result is :too_heavy(short) {
+    any to_bow in 0..=short { would_lift(air.bow + to_bow, air.stern + short - to_bow, load) }
+  }
+
   // An end that drags is short of just the air that would lift her, and no less would do.
   claim if result is :bow_down(short) {
     short > 0
