@@ -101,7 +101,9 @@ button.primary { border: 0; background: var(--gold); color: #2b2003; font-weight
 .tank .air { height: 100%; border-radius: 5px; background: #b4eef7; transition: width 0.2s; }
 .tank .load { position: absolute; inset-block: -3px; width: 2px; background: var(--gold); }
 .afloat .air { background: var(--kelp); }
-.boat [role="status"] { font-size: 0.9rem; }
+
+/* The advice takes one line or two, and what's below it shouldn't jump with each puff. */
+.boat [role="status"] { min-height: 2lh; font-size: 0.9rem; }
 
 .count { display: grid; grid-template-columns: repeat(3, 1fr); margin: 0; text-align: center; }
 .count div { display: block; }

@@ -7,7 +7,7 @@ test "the figures follow each puff" {
   tab = open_game()
   expect counts(tab) == ["0", "1", "0"]
   expect tab.is_visible("5 breaths left")
-    and tab.is_visible("She needs at least 12 more units of air.")
+    and tab.is_visible("Her bow needs 6 more and her stern 5, and then 1 at either end.")
 
   // The ledge's hollow is 134 wide and 30 deep, which is room for 6 units. It starts with 1, so 4
   // of these spill into the stern.
@@ -18,7 +18,7 @@ test "the figures follow each puff" {
   puff(tab, 250, 580, 2)
   expect counts(tab) == ["0", "10", "2"] and holds(tab) == ["0", "4"]
   expect tab.texts(css(".breaths .spent")) == ["9", "2"] and tab.is_visible("3 breaths left")
-  expect tab.is_visible("She needs at least 8 more units of air.")
+  expect tab.is_visible("Her bow needs 6 more and her stern 1, and then 1 at either end.")
 }
 
 test "the page says which end is dragging" {
@@ -68,7 +68,7 @@ test "the page warns of too much air in the bow too, and Undo takes the warning 
   expect holds(tab) == ["18", "0"]
   expect tab.is_visible("One end has more air than the other could ever balance.")
   tab.click("Undo")
-  expect holds(tab) == ["12", "0"] and tab.is_visible("She needs at least 15 more units of air.")
+  expect holds(tab) == ["12", "0"] and tab.is_visible("Her stern needs 15 more.")
 }
 
 test "the keys in the help do what it says, but not while it's open" {

@@ -20,7 +20,7 @@ test "a boat with enough air at both ends leaves the seabed and sets its sail" {
 test "after the fifth breath, the dive can be tried again from the start" {
   tab = open_game()
   for _ in 0..5 { puff(tab, 370, 580, 2) }
-  expect tab.texts(css(".outcome p")) == ["She needs at least 2 more units of air."]
+  expect tab.texts(css(".outcome p")) == ["Her stern needs 7 more."]
   click_sea(tab, 480, 330)
   expect counts(tab) == ["0", "11", "0"]
 

@@ -1,6 +1,7 @@
 // The controls and the figures beside the sea.
 import icons { Icon }
 import ./game
+import ./rules/boat { Ends }
 import ./rules/dive { Dive, breaths_in_a_dive }
 import ./rules/puff { largest_puff }
 
@@ -47,18 +48,25 @@ pub view BoatGauges() {
   live air = game.dive.air()
   live load = game.dive.wreck.load
   live room = game.dive.room()
+  live needs = game.dive.needs()
 
   <section class="boat" aria-label="The boat">
     <div class="holds">
-      <Gauge end="Bow" air={@air.bow} load={@load.bow} room={@room.bow}/>
-      <Gauge end="Stern" air={@air.stern} load={@load.stern} room={@room.stern}/>
+      <Gauge end="Bow" air={@air.bow} load={@load.bow} room={@room.bow} need={@needs.bow}/>
+      <Gauge
+        end="Stern"
+        air={@air.stern}
+        load={@load.stern}
+        room={@room.stern}
+        need={@needs.stern}
+      />
     </div>
     <p role="status">{advice(game.dive)}</p>
   </section>
 }
 
-view Gauge(end: Str, air: Int, load: Int, room: Int) {
-  <div class="gauge" class.afloat={air >= load}>
+view Gauge(end: Str, air: Int, load: Int, room: Int, need: Int) {
+  <div class="gauge" class.afloat={need == 0}>
     <h3>{end}</h3>
     <p><b>"{air}"</b> " air, load {load}"</p>
     <div class="tank">
@@ -75,10 +83,20 @@ pub fn advice(dive: Dive) -> Text {
   }
 
   match dive.verdict() {
-    :too_heavy(short) => "She needs at least {short.with_noun("more unit", "more units")} of air."
+    :too_heavy(needed, at_either_end) => describe_needs(needed, at_either_end)
     :bow_down(short) => "She's uneven. Her bow needs {short} more."
     :stern_down(short) => "She's uneven. Her stern needs {short} more."
     :lifts => "She floats!"
+  }
+}
+
+fn describe_needs(needed: Ends, at_either_end: Int) -> Text {
+  ending = if at_either_end > 0 { ", and then {at_either_end} at either end." } else { "." }
+  match (needed.bow, needed.stern) {
+    (0, 0) => "She needs {at_either_end} more, at either end."
+    (bow, 0) => "Her bow needs {bow} more{ending}"
+    (0, stern) => "Her stern needs {stern} more{ending}"
+    (bow, stern) => "Her bow needs {bow} more and her stern {stern}{ending}"
   }
 }
 

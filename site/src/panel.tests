@@ -1,5 +1,5 @@
-import test_tabs { BrowserTab, css }
-import ./helpers { holds, open_game, puff }
+import test_tabs { BrowserTab, css, wait }
+import ./helpers { color, holds, open_game, puff }
 import ./rules/boat { Ends }
 import ./rules/helpers as dives { play, puff_at }
 import ./rules/space { Point }
@@ -12,10 +12,30 @@ fn green_gauges(tab: BrowserTab) -> List<Text> { tab.texts(css(".gauge.afloat h3
 
 test "the advice counts the air that it takes to even her out" with test_tabs {
   tab = open_game()
+  expect status(tab) == "Her bow needs 6 more and her stern 5, and then 1 at either end."
   puff(tab, 370, 600, 10)
   expect holds(tab) == ["10", "0"] and status(tab) == "Her stern needs 7 more."
   puff(tab, 480, 600, 7)
   expect status(tab) == "She floats!"
+}
+
+test "once both ends have what they need, the last unit can go to either" with test_tabs {
+  tab = open_game()
+  puff(tab, 370, 600, 6)
+  puff(tab, 480, 600, 2)
+  expect status(tab) == "Her stern needs 3 more, and then 1 at either end."
+  expect green_gauges(tab) == ["Bow"]
+  puff(tab, 480, 600, 3)
+  expect status(tab) == "She needs 1 more, at either end." and green_gauges(tab) == ["Bow", "Stern"]
+  puff(tab, each(370, 480), 600, 1)
+  expect status(tab) == "She floats!"
+}
+
+test "a full stern leaves the bow needing more than its load" with test_tabs {
+  tab = open_game()
+  tab.click("Domino")
+  puff(tab, 700, 690, 9)
+  expect holds(tab) == ["0", "18"] and status(tab) == "Her bow needs 15 more."
 }
 
 test "an end that's dragging isn't green, even with air for its load" with test_tabs {
@@ -24,6 +44,24 @@ test "an end that's dragging isn't green, even with air for its load" with test_
   puff(tab, 480, 600, 10)
   expect holds(tab) == ["6", "10"] and status(tab) == "She's uneven. Her bow needs 3 more."
   expect green_gauges(tab) == ["Stern"]
+}
+
+test "a hold's tag in the picture is green when its gauge is" with test_tabs {
+  tab = open_game()
+  puff(tab, 370, 600, 6)
+  expect has_green_tag(tab, 375) and not has_green_tag(tab, 525)
+  puff(tab, 480, 600, 10)
+  wait(2s)
+  expect not has_green_tag(tab, 375) and has_green_tag(tab, 525)
+}
+
+fn has_green_tag(tab: BrowserTab, middle: Int) -> Bool {
+  for x in middle - 20..middle + 20 {
+    seen = color(tab, x, 272)
+    if seen.g > 170 and seen.g > seen.b + 15 { return true }
+  }
+
+  false
 }
 
 const hold_room = 18

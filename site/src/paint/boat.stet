@@ -35,10 +35,11 @@ pub fn paint_boat(pen: Pen, scene: Scene, salvage: Salvage) {
 }
 
 fn paint_holds(pen: Pen, scene: Scene) {
-  for index, load in [scene.wreck.load.bow, scene.wreck.load.stern] {
+  (loads, needs) = (scene.wreck.load, scene.dive.needs())
+  for index, (load, need) in [(loads.bow, needs.bow), (loads.stern, needs.stern)] {
     hold = scene.dive.sea.pockets[index]
     paint_hold(pen, hold.arch)
     paint_pool(pen, hold.arch, scene.poses.pockets[index].waterline, scene.poses.seconds)
-    if scene.dive.phase() != :raised { paint_hold_markers(pen, hold, load, scene.tag_zoom) }
+    if scene.dive.phase() != :raised { paint_hold_markers(pen, hold, load, need, scene.tag_zoom) }
   }
 }

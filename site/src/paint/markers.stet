@@ -40,11 +40,11 @@ pub fn paint_pocket_markers(pen: Pen, pocket: Pocket, zoom: F64) {
   paint_tag(pen, tally(pocket), crown.x, crown.y - 5, color, zoom)
 }
 
-pub fn paint_hold_markers(pen: Pen, hold: Pocket, load: Int, zoom: F64) {
+pub fn paint_hold_markers(pen: Pen, hold: Pocket, load: Int, need: Int, zoom: F64) {
   crown = hold.arch.crown
   middle = (hold.arch.left.x + hold.arch.right.x) / 2
   paint_tag(pen, "load {load}", middle, crown.y - 5, "#ffd166", zoom)
-  color = if hold.held >= load { "#7fe0b0" } else { "#eaf9ff" }
+  color = if need == 0 { "#7fe0b0" } else { "#eaf9ff" }
   paint_tag(pen, "air {hold.held}", middle, hold.brim() + 12, color, zoom)
 }
 

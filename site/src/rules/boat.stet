@@ -12,7 +12,7 @@ pub fn Ends.total(self) -> Int { @bow + @stern }
 pub fn tilt(air: Ends, load: Ends) -> Int { (air.bow - load.bow) - (air.stern - load.stern) }
 
 pub type Verdict =
-  | too_heavy(units_short: Int)
+  | too_heavy(needed: Ends, at_either_end: Int)
   | bow_down(units_short: Int)
   | stern_down(units_short: Int)
   | lifts
@@ -22,19 +22,58 @@ pub spec fn would_lift(bow: Int, stern: Int, load: Ends) -> Bool {
   bow + stern > load.bow + load.stern and -2 <= (bow - load.bow) - (stern - load.stern) <= 2
 }
 
+// The least air that must still go into each end for her to lift, whatever goes into the other.
+pub fn needs(air: Ends, load: Ends) -> Ends {
+  claim result.bow >= 0 and result.stern >= 0
+
+  // She never lifts with less at either end.
+  claim every bow: Int {
+    every stern: Int {
+      if bow >= air.bow and stern >= air.stern and would_lift(bow, stern, load) {
+        bow >= air.bow + result.bow and stern >= air.stern + result.stern
+      }
+    }
+  }
+
+  // And each end can do with just its need, if the other gets its own and at most one more.
+  spec least_at_bow = air.bow + result.bow
+  spec least_at_stern = air.stern + result.stern
+  claim any more in 0..=1 { would_lift(least_at_bow, least_at_stern + more, load) }
+  claim any more in 0..=1 { would_lift(least_at_bow + more, least_at_stern, load) }
+
+  // An end has to carry its own load, and to keep up with the other end.
+  Ends {
+    bow: max(0, max(load.bow - air.bow, -tilt(air, load) - greatest_tilt)),
+    stern: max(0, max(load.stern - air.stern, tilt(air, load) - greatest_tilt)),
+  }
+}
+
 pub fn judge(air: Ends, load: Ends) -> Verdict {
   claim (result == :lifts) == would_lift(air.bow, air.stern, load)
 
   // A boat never goes up dragging an end that its air can't carry.
   claim if result == :lifts { air.bow >= load.bow and air.stern >= load.stern }
 
-  // A boat that's too heavy is short of just what would outweigh her load by one.
-  claim (result is :too_heavy(_)) == (air.bow + air.stern <= load.bow + load.stern)
-  claim if result is :too_heavy(short) { air.bow + air.stern + short == load.bow + load.stern + 1 }
+  // A boat that's too heavy is told each end's need. Meeting both would lift her, or else would
+  // leave her air equal to her load, and then one more would lift her at whichever end it went.
+  claim (result is :too_heavy(_, _)) == (air.bow + air.stern <= load.bow + load.stern)
+  claim if result is :too_heavy(needed, extra) {
+    (bow, stern) = (air.bow + needed.bow, air.stern + needed.stern)
+    needed == needs(air, load)
+      and extra == (if bow + stern == load.bow + load.stern { 1 } else { 0 })
+      and would_lift(bow + extra, stern, load)
+      and would_lift(bow, stern + extra, load)
+  }
 
-  // The air that she's said to be short of would lift her.
-  claim if result is :too_heavy(short) {
-    any to_bow in 0..=short { would_lift(air.bow + to_bow, air.stern + short - to_bow, load) }
+  // No less than that in all would lift her, however it was shared out.
+  claim if result is :too_heavy(needed, extra) {
+    every bow: Int {
+      every stern: Int {
+        if bow >= air.bow and stern >= air.stern and would_lift(bow, stern, load) {
+          bow + stern >= air.bow + air.stern + needed.bow + needed.stern + extra
+        }
+      }
+    }
   }
 
   // An end that drags is short of just the air that would lift her, and no less would do.
@@ -50,9 +89,13 @@ pub fn judge(air: Ends, load: Ends) -> Verdict {
       and (every less in 0..short { not would_lift(air.bow, air.stern + less, load) })
   }
 
-  if air.total() <= load.total() { return :too_heavy(load.total() - air.total() + 1) }
-  if tilt(air, load) > greatest_tilt { return :stern_down(tilt(air, load) - greatest_tilt) }
-  if tilt(air, load) < -greatest_tilt { return :bow_down(-tilt(air, load) - greatest_tilt) }
+  need = needs(air, load)
+  if air.total() <= load.total() {
+    return :too_heavy(need, if air.total() + need.total() == load.total() { 1 } else { 0 })
+  }
+
+  if need.stern > 0 { return :stern_down(need.stern) }
+  if need.bow > 0 { return :bow_down(need.bow) }
   :lifts
 }
 

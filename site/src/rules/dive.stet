@@ -1,5 +1,5 @@
 // One attempt at a wreck, from the first breath to the last.
-import ./boat { Ends, Verdict, is_past_balancing, judge, would_lift }
+import ./boat { Ends, Verdict, is_past_balancing, judge, needs, would_lift }
 import ./puff { Puff }
 import ./sea { Event, Sea, is_later_state }
 import ./wreck { Effort, Wreck }
@@ -86,6 +86,13 @@ pub fn Dive.room(self) -> Ends {
   Ends { bow: @sea.pockets[0].capacity(), stern: @sea.pockets[1].capacity() }
 }
 
+pub fn Dive.needs(self) -> Ends {
+  claim result
+    == needs(Ends { bow: @sea.pockets[0].held, stern: @sea.pockets[1].held }, @wreck.load)
+
+  needs(@air(), @wreck.load)
+}
+
 pub fn Dive.verdict(self) -> Verdict {
   claim result
     == judge(Ends { bow: @sea.pockets[0].held, stern: @sea.pockets[1].held }, @wreck.load)
@@ -103,7 +110,8 @@ pub fn Dive.is_past_balancing(self) -> Bool {
   }
 
   // Without the warning, there's room for air that would lift her, if each hold can outdo its load.
-  claim if not result and @wreck.load.bow < @room().bow and @wreck.load.stern < @room().stern {
+  spec can_outdo_load = @wreck.load.bow < @room().bow and @wreck.load.stern < @room().stern
+  claim if not result and can_outdo_load {
     any bow in @air().bow..=@room().bow {
       any stern in @air().stern..=@room().stern { would_lift(bow, stern, @wreck.load) }
     }
@@ -112,9 +120,13 @@ pub fn Dive.is_past_balancing(self) -> Bool {
   // And an end that's said to need more air has room for it.
   claim if not result {
     match @verdict() {
+      :too_heavy(needed, extra) => if can_outdo_load {
+        @air().bow + needed.bow + extra <= @room().bow
+          and @air().stern + needed.stern + extra <= @room().stern
+      }
       :bow_down(short) => @air().bow + short <= @room().bow
       :stern_down(short) => @air().stern + short <= @room().stern
-      else => true
+      :lifts => true
     }
   }
 
