@@ -60,6 +60,12 @@ pub fn shows_air(tab: BrowserTab, x: Int, y: Int) -> Bool {
   seen.r > 170 and seen.b > 235
 }
 
+// The boat's wood, paint and sails have more red than blue, and water has far less.
+pub fn shows_boat(tab: BrowserTab, x: Int, y: Int) -> Bool {
+  seen = color(tab, x, y)
+  seen.r > seen.b
+}
+
 // Whether all of the target can be seen without scrolling, in a window of this size.
 pub fn is_in_window(tab: BrowserTab, target: Str, width: Int, height: Int) -> Bool {
   box = tab.bounding_box(target)
