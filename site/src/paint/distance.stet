@@ -67,7 +67,7 @@ fn paint_shoal(pen: Pen, depth: F64, speed: F64, seconds: F64) {
 
 // The two stacks of rock that the boat has come to rest on.
 pub fn paint_perch(pen: Pen, mast_x: Int) {
-  for x in [mast_x - 140, mast_x + 132] { paint_stack(pen, F64(x), F64(rail_y) - 8.0, 26.0) }
+  for x in [mast_x - 132, mast_x + 132] { paint_stack(pen, F64(x), F64(rail_y) - 8.0, 26.0) }
 }
 
 // The stack of rock that a ledge juts out from.

@@ -4,12 +4,14 @@ import ../rules/arch { Arch }
 import ./air { trace_ceiling }
 import ./brush { Pen, at, fade, fill_shape, stroke_shape, stroke_with }
 
-const hull = "M-182-3C-166-54-138-86-84-86H122C152-86 161-56 164-2L150 0H-150Z"
+// Each hold ends 150 from the mast, and air rises freely past that. So only the rudder may reach
+// beyond 158, even when the boat's lean swings her rail out by 3.
+const hull = "M-154-3C-146-46-124-86-74-86H114C143-86 151-56 154-2L150 0H-150Z"
 const planks = "M-180-18H170M-180-36H170M-180-54H170"
-const keel = "M-128-78C-112-92-96-94-80-94H138L132-80Z"
-const rudder = "M140-95H172C181-80 177-58 160-44L146-70Z"
-const rail = "M-185-3L-151-2M151-2L166-2"
-const gunwale = "M-185-3H166"
+const keel = "M-116-76C-104-91-92-94-76-94H128L122-80Z"
+const rudder = "M130-95H162C171-80 167-58 150-44L136-70Z"
+const rail = "M-152.5-3L-150-2M150-2H152.5"
+const gunwale = "M-155-3H155"
 const mast_stump = "M-5-60H5V8L2 15L-1 9L-5 13Z"
 
 pub fn paint_hull(pen: Pen) {
@@ -62,7 +64,7 @@ pub fn paint_rigging(pen: Pen, raised: F64, seconds: F64) {
   at(pen, 0.0, 0.0, () => {
     pen.scale(1, -raised)
     fill_shape(pen, "M6-142C60-110 104-64 124-16H6Z", "#fffaf0")
-    fill_shape(pen, "M-7-132C-70-96-120-52-160-12Q-70-26-7-12Z", "#ffd166")
+    fill_shape(pen, "M-7-132C-66-96-112-52-148-12Q-66-26-7-12Z", "#ffd166")
     stroke_shape(pen, "M0 0V-160M0-13H128", "#6d3d1f", 6.0)
     pen.translate(3, -154)
     fill_shape(pen, "M0-7Q16 {flutter} 36 {flutter}Q16 3 0 7Z", "#c8483a")
