@@ -1,5 +1,8 @@
-import test_tabs { BrowserTab, css, wait }
-import ./helpers { click_sea, color, counts, holds, open_game, point, puff, sea, settle }
+import test_tabs { BrowserTab, becomes_true, css, wait }
+import ./helpers {
+  click_sea, color, counts, holds, is_in_window, on_screen, open_game, open_in_window, point, puff,
+  sea, settle,
+}
 
 with test_tabs
 
@@ -102,4 +105,30 @@ test "while the boat starts to rise, the keys and all the deep water are still t
 
   wait(1s)
   expect tab.texts(css(".outcome h2")) == ["Puddle Duck is afloat!"]
+}
+
+// A boat keeps above this y in the picture, from the rocks until she's under sail.
+const below_boat = 295
+
+test "on a phone, the winning card leaves the boat in view, and Next wreck too" {
+  set_time_limit(2m)
+  (width, height) = each((320, 568), (390, 844), (667, 375))
+  tab = open_in_window(width, height)
+  puff(tab, 370, 600, 7)
+  puff(tab, 480, 600, 5)
+  expect becomes_true(1s, () => tab.is_visible(css(".outcome")))
+  for _ in 0..14 {
+    expect_boat_in_view(tab, height)
+    expect is_in_window(tab, "Next wreck", width, height)
+    wait(250ms)
+  }
+}
+
+fn expect_boat_in_view(tab: BrowserTab, window_height: Int) {
+  top = tab.bounding_box(sea()).y
+  bottom = top + on_screen(tab, below_boat)
+  expect tab.bounding_box(css(".outcome")).y >= bottom
+
+  // A page scrolls by whole pixels.
+  expect top > -1.0 and bottom <= F64(window_height)
 }
