@@ -60,10 +60,11 @@ pub fn shows_air(tab: BrowserTab, x: Int, y: Int) -> Bool {
   seen.r > 170 and seen.b > 235
 }
 
-// The boat's wood, paint and sails have more red than blue, and water has far less.
+// The boat's wood, paint and sails have about as much red as blue or more, even under the waves,
+// and water has far less.
 pub fn shows_boat(tab: BrowserTab, x: Int, y: Int) -> Bool {
   seen = color(tab, x, y)
-  seen.r > seen.b
+  seen.r * 3 > seen.b * 2
 }
 
 // Whether all of the target can be seen without scrolling, in a window of this size.

@@ -1,8 +1,9 @@
 import test_tabs { BrowserTab, becomes_true, css, wait }
 import ./helpers {
   click_sea, color, counts, holds, is_in_window, on_screen, open_game, open_in_window, point, puff,
-  sea, settle,
+  sea, settle, shows_boat,
 }
+import ./rules/solutions { quick_solutions }
 
 with test_tabs
 
@@ -121,6 +122,44 @@ test "on a phone, the winning card leaves the boat in view, and Next wreck too" 
     expect_boat_in_view(tab, height)
     expect is_in_window(tab, "Next wreck", width, height)
     wait(250ms)
+  }
+}
+
+test "the boat keeps to the top of the picture as she rises, rolls over and sets sail" {
+  set_time_limit(2m)
+  tab = open_game()
+  puff(tab, 370, 600, 7)
+  puff(tab, 480, 600, 5)
+  for _ in 0..18 {
+    for x in 290..=620 by 20 { expect not shows_boat(tab, x, below_boat) }
+    wait(250ms)
+  }
+
+  expect shows_boat(tab, 450, below_boat - 25)
+}
+
+// The last wreck's card is the tallest, since it tells of the whole fleet too.
+test "in any window, however it was scrolled, the card leaves the boat and the controls clear" {
+  set_time_limit(3m)
+  (index, width) = (each(0, wrecks.size - 1), each(320, 568, 621, 1024))
+  tab = open_game()
+  bests = wrecks[..index].map(wreck => `"` + wreck.name + `":{"breaths":5,"air":50}`)
+  tab.store(:local, "logbook", `{"bests":{` + bests.join(",") + `}}`)
+  tab.reload()
+  tab.set_frame_rate(4)
+  for (x, y, size) in quick_solutions[index] { puff(tab, x, y, size) }
+  (up, down) = (-2000.0, 2000.0)
+  for (height, scroll) in [(200, up), (320, up), (320, down), (480, down), (900, up)] {
+    tab.click("Undo")
+    tab.resize(width, height)
+    tab.click(css(".controls .primary"))
+    tab.scroll_by(css(".breaths"), 0.0, scroll)
+    settle(tab)
+    wait(1500ms)
+    expect tab.is_visible(css(".finale")) == (index > 0)
+    expect_boat_in_view(tab, height)
+    expect not tab.bounding_box(css(".outcome")).overlaps(tab.bounding_box(css(".controls")))
+    expect not tab.overflows_horizontally(css("html"))
   }
 }
 
