@@ -48,7 +48,9 @@ main > header { display: flex; flex-wrap: wrap; align-items: center; gap: 0 6px;
 main > header hgroup { flex: 1; }
 main > header .tip { width: 100%; }
 
-.stage { position: relative; grid-area: 1 / 1 / -1; align-self: start; }
+/* The stage is as wide as the sea. A card shares its one cell, and can make it taller. */
+.stage { position: relative; display: grid; grid-area: 1 / 1 / -1; align-self: start; container-type: inline-size; }
+.stage > canvas, .outcome { grid-area: 1 / 1; }
 
 canvas {
   display: block;
@@ -149,13 +151,14 @@ button.primary { border: 0; background: var(--gold); color: #2b2003; font-weight
 .chart span { display: flex; gap: 2px; --pearl: 7px; }
 .chart [aria-current="true"] { box-shadow: inset 0 0 0 2px var(--gold); color: var(--gold); }
 
+/* The boat has the top 300 of the sea's units to herself, and the sea is 900 wide. */
 .outcome {
-  position: absolute;
-  inset: auto 12px 9%;
+  position: relative;
   display: grid;
+  place-self: end center;
   gap: 10px;
-  max-width: 420px;
-  margin-inline: auto;
+  width: min(420px, 100cqi - 16px);
+  margin-block: calc(100cqi * 300 / 900) 7.6cqi;
   padding: 20px;
   border-radius: 16px;
   background: var(--deep);
@@ -165,6 +168,14 @@ button.primary { border: 0; background: var(--gold); color: #2b2003; font-weight
 }
 
 .outcome footer { display: flex; flex-wrap: wrap; justify-content: center; gap: 8px; }
+
+@container (max-width: 460px) {
+  .outcome { gap: 5px; margin-bottom: 8px; padding: 10px 8px; outline: 1px solid var(--line); }
+  .outcome h2 { font-size: 1.15rem; }
+  .outcome .goals { flex-wrap: wrap; gap: 0 8px; }
+  .outcome .goals li { font-size: 0.75rem; }
+  .outcome button { padding-inline: 8px; }
+}
 
 @keyframes surface { from { opacity: 0; translate: 0 16px; } }
 @media (prefers-reduced-motion: reduce) { .outcome { animation: none; } }
@@ -177,14 +188,10 @@ button.primary { border: 0; background: var(--gold); color: #2b2003; font-weight
     padding: 10px;
   }
 
-  .stage { grid-area: auto; }
   h2 { font-size: 1.4rem; }
 
   /* A finger on the sea aims, so some of the window has to be left to scroll by. */
-  canvas { max-width: calc(80dvh * 900 / 760); margin-inline: auto; }
+  .stage { grid-area: auto; width: min(100%, 80dvh * 900 / 760); margin-inline: auto; }
 }
 
-@media (max-height: 420px) {
-  h2 { font-size: 1.4rem; }
-  .outcome { bottom: 12px; gap: 6px; padding: 12px; }
-}
+@media (max-height: 420px) { h2 { font-size: 1.4rem; } }

@@ -37,6 +37,9 @@ view Raised() {
   live effort = game.dive.effort()
   live next = game.logbook.next_sunk(wrecks, game.wreck_index)
 
+  // The browser scrolls to the button that takes the focus, which could take the boat out of view.
+  task show_boat { Window.scroll_into_view("sea") }
+
   <section class="outcome" aria-label="Outcome" on.keydown={ignore_held_space(event)}>
     <h2>"{game.wreck.name} is afloat!"</h2>
     <p>
