@@ -20,8 +20,9 @@ pub live wreck = wrecks[@wreck_index]
 pub var dive = Dive(@wreck)
 pub live phase = @dive.phase()
 
-var history = History<Dive>.new()
+var history = new_history()
 pub live can_undo = @history.can_undo()
+pub live can_restart = not @dive.puffs.is_empty()
 
 pub var size: PuffSize = 6
 var aim = first_aim(@wreck)
@@ -34,6 +35,9 @@ pub live puff = Puff { aim: @hover else @aim, size: @size }
 
 // The part of a tick that the last frame had left over.
 var spare_ticks = 0.0
+
+// Starting over is a step too, so there can be any number of them.
+fn new_history() -> History<Dive> { History<Dive>.new(max_steps: Size.largest()) }
 
 fn first_aim(wreck: Wreck) -> Point {
   sideways = if wreck.dolphin.x < wreck.mast_x { 110 } else { -110 }
@@ -64,21 +68,28 @@ pub fn blow() {
 pub fn focus_sea() { Window.focus("sea") }
 
 pub fn undo() {
+  // Undo never gives or takes a pearl.
+  claim never uses Storage.set
+
   @history.undo(edit @dive)
-  focus_sea()
+
+  // A lost dive comes back with its card, which takes the focus.
+  if @phase != :out_of_breath { focus_sea() }
 }
 
 pub fn restart() {
-  @dive = Dive(@wreck)
-  @history.clear()
+  if not @can_restart { return }
+  @history.record(replace(edit @dive, Dive(@wreck)))
   focus_sea()
 }
 
 pub fn visit(index: Int) {
   if index == @wreck_index { return }
   @wreck_index = index
+  @dive = Dive(@wreck)
+  @history.clear()
   aim_at(first_aim(@wreck))
-  restart()
+  focus_sea()
 }
 
 // The rules run at one rate on every screen.

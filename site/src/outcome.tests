@@ -31,7 +31,7 @@ test "after the fifth breath, the dive can be tried again from the start" {
   // The second press of a double click lands on the sea.
   tab.double_click("Try again")
   expect counts(tab) == ["0", "1", "0"] and tab.is_visible("5 breaths left")
-  expect tab.is_disabled("Undo") and tab.is_focused(sea())
+  expect tab.is_disabled("Start over") and tab.is_enabled("Undo") and tab.is_focused(sea())
 }
 
 test "Undo takes back one breath at a time, even one that's still rising" {

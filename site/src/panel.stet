@@ -37,7 +37,7 @@ pub view Controls() {
       <button disabled={not game.can_undo} on.click={game.undo()}>
         <Icon name={icons.undo_2}/>"Undo"
       </button>
-      <button disabled={not game.can_undo} on.click={game.restart()}>
+      <button disabled={not game.can_restart} on.click={game.restart()}>
         <Icon name={icons.rotate_ccw}/>"Start over"
       </button>
     </div>

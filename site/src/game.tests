@@ -1,0 +1,94 @@
+import test_tabs { css, wait }
+import ./helpers { click_sea, counts, holds, open_game, puff, sea, settle }
+
+with test_tabs
+
+test "starting over is one step, and the dive that comes back can be undone in turn" {
+  tab = open_game()
+  expect tab.is_disabled("Start over")
+  puff(tab, 370, 600, 7)
+  for _ in 0..2 { tab.press("r") }
+  puff(tab, 480, 600, 3)
+  expect holds(tab) == ["0", "3"]
+  tab.click("Undo")
+  expect holds(tab) == ["0", "0"] and tab.is_visible("5 breaths left")
+  expect tab.is_disabled("Start over")
+  tab.click("Undo")
+  expect holds(tab) == ["7", "0"] and tab.is_visible("4 breaths left")
+  tab.click("Undo")
+  expect holds(tab) == ["0", "0"] and tab.is_disabled("Undo")
+}
+
+test "Undo brings back air that was still rising, but not after another wreck" {
+  tab = open_game()
+  tab.type("Puff size", "7")
+  click_sea(tab, 370, 600)
+  wait(1s)
+  tab.click("Start over")
+  wait(5s)
+  expect counts(tab) == ["0", "1", "0"]
+  tab.click("Undo")
+  expect counts(tab) == ["7", "1", "0"]
+  settle(tab)
+  expect holds(tab) == ["7", "0"] and tab.is_visible("4 breaths left")
+
+  tab.click("Start over")
+  for name in ["Marigold", "Puddle Duck"] {
+    tab.click(name)
+    expect tab.is_disabled("Undo")
+  }
+}
+
+test "a reload drops the dive and all its Undo" {
+  tab = open_game()
+  puff(tab, 370, 600, 7)
+  tab.press("r")
+  puff(tab, 480, 600, 3)
+  tab.reload()
+  expect holds(tab) == ["0", "0"] and tab.is_disabled("Undo")
+}
+
+test "Undo takes back Try again, and the card can then take back the last breath" {
+  tab = open_game()
+  for _ in 0..5 { puff(tab, 370, 600, 2) }
+  tab.click("Try again")
+  tab.click("Undo")
+  wait(1s)
+  expect tab.texts(css(".outcome p")) == ["Her stern needs 7 more."] and tab.is_focused("Try again")
+  tab.click("Take back the last breath")
+  expect holds(tab) == ["8", "0"] and tab.is_visible("1 breath left") and tab.is_focused(sea())
+}
+
+test "Undo takes back Dive again, and the pearls stay won all the way back" {
+  tab = open_game()
+  puff(tab, 370, 600, 7)
+  puff(tab, 480, 600, 6)
+  wait(1s)
+  tab.click("Dive again")
+  tab.click("Undo")
+  wait(1s)
+  expect tab.is_visible("You used 2 breaths and 13 units of air.") and tab.is_focused("Next wreck")
+  for _ in 0..2 { tab.click("Undo") }
+  expect holds(tab) == ["0", "0"] and tab.is_disabled("Undo")
+  expect tab.attribute("Puddle Duck", "data-tip") == "Puddle Duck: 2 of 3 pearls"
+}
+
+test "a winning puff that's brought back earns its pearls only when it lands" {
+  tab = open_game()
+  puff(tab, 370, 600, 7)
+  tab.type("Puff size", "5")
+  click_sea(tab, 480, 600)
+  tab.click("Start over")
+  wait(5s)
+  tab.click("Undo")
+  expect tab.count(css(".chart .won")) == 0
+  settle(tab)
+  expect tab.count(css(".chart .won")) == 3
+}
+
+test "the history keeps the first dive, however many follow it" {
+  var steps = new_history(), current = Dive(wrecks[1])
+  for _ in 0..5000 { steps.record(replace(edit current, Dive(wrecks[0]))) }
+  for _ in 0..5000 { expect steps.undo(edit current) }
+  expect current.wreck.name == "Marigold" and not steps.can_undo()
+}
