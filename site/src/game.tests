@@ -1,4 +1,5 @@
-import test_tabs { css, wait }
+import random
+import test_tabs { BrowserTab, css, wait }
 import ./helpers { click_sea, counts, holds, open_game, puff, sea, settle }
 
 with test_tabs
@@ -91,4 +92,45 @@ test "the history keeps the first dive, however many follow it" {
   for _ in 0..5000 { steps.record(replace(edit current, Dive(wrecks[0]))) }
   for _ in 0..5000 { expect steps.undo(edit current) }
   expect current.wreck.name == "Marigold" and not steps.can_undo()
+}
+
+// All that the page says of the dive.
+fn shown(tab: BrowserTab) -> List<Text> {
+  tab.texts(css("header h2, .reef li, .breaths li, .gauge p, .boat [role=status], .count dd"))
+}
+
+test "in any game, Undo goes back through just the dives that were had at this wreck" {
+  set_time_limit(2m)
+  var rng = random.new(each(1, 2, 3, 4)), earlier = List<List<Text>>()
+  tab = open_game()
+  for _ in 0..50 {
+    (before, pearls) = (shown(tab), tab.stored(:local, "logbook"))
+    (can_puff, is_fresh) =
+      (tab.is_enabled(css(".controls .primary")), tab.is_visible("5 breaths left"))
+    expect tab.is_disabled("Undo") == earlier.is_empty()
+      and tab.is_disabled("Start over") == is_fresh
+    match rng.below(20) {
+      0..=7 if can_puff => {
+        tab.type("Puff size", "{rng.between(4, 8)}")
+        click_sea(tab, 370 + 110 * rng.below(2), 600)
+        earlier.push(before)
+        if rng.below(3) > 0 { settle(tab) } else { wait(1s) }
+      }
+      0..=7 => wait(1s)
+      8..=11 => {
+        tab.press("r")
+        if not is_fresh { earlier.push(before) }
+        expect tab.is_visible("5 breaths left") and holds(tab) == ["0", "0"]
+      }
+      12..=18 => {
+        tab.press("u")
+        expect shown(tab) == (earlier.pop() else before)
+        expect tab.stored(:local, "logbook") == pearls
+      }
+      else => {
+        tab.click(if before[0] == "Puddle Duck" { "Old Grumble" } else { "Puddle Duck" })
+        earlier.clear()
+      }
+    }
+  }
 }
