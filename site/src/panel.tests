@@ -1,6 +1,6 @@
 import test_tabs { BrowserTab, css, wait }
 import ./helpers { color, holds, open_game, puff }
-import ./rules/boat { Ends }
+import ./rules/boat { Ends, tilt }
 import ./rules/helpers as dives { play, puff_at }
 import ./rules/space { Point }
 import ./rules/wreck { Wreck }
@@ -101,11 +101,14 @@ fn advice_by_search(air: Ends, load: Ends) -> Text {
   "{start} {first} more{second}{last}."
 }
 
-// The dive is in open water, and ends early if the boat lifts on the way to this much air.
+// The dive is in open water. The higher end is filled first, so it ends early only if this much air
+// would lift her too.
 fn dive_toward(air: Ends, wreck: Wreck) -> Dive {
   dolphin = Point { x: wreck.mast_x, y: 400 }
   var dive = Dive(Wreck { ..wreck, dolphin, reef: [], currents: [] })
-  for (side, units) in [(-70, air.bow), (70, air.stern)] {
+  var ends = [(-70, air.bow), (70, air.stern)]
+  if tilt(air, wreck.load) < 0 { ends.reverse() }
+  for (side, units) in ends {
     for size in [min(units, 10), units - 10] {
       if size > 0 and dive.phase() == :aiming {
         play(edit dive, [puff_at(dolphin.x + side, dolphin.y, size)])
@@ -121,8 +124,7 @@ test "for every load and any air in the holds, the advice names the least that w
   for bow in 0..=hold_room {
     for stern in 0..=hold_room {
       dive = dive_toward(Ends { bow, stern }, wreck)
-      expect dive.air() == Ends { bow, stern } or dive.phase() == :raised
-      expect advice(dive) == advice_by_search(dive.air(), wreck.load)
+      expect advice(dive) == advice_by_search(Ends { bow, stern }, wreck.load)
     }
   }
 }
