@@ -72,7 +72,7 @@ view Heading() {
 }
 
 view FirstHint() {
-  if game.logbook.bests.is_empty() and game.dive.puffs.is_empty() {
+  if game.logbook.is_empty() and game.dive.puffs.is_empty() {
     <p class="hint">
       <span class="for-mouse">"Point under the boat, and click to puff"</span>
       <span class="for-touch">"Drag to aim under the boat, then press Puff"</span>

@@ -13,6 +13,8 @@ pub type Dive {
   pub readonly sea: Sea,
   // The size of each puff so far.
   pub readonly puffs: List<Int> = [],
+  // Whether the player has been shown a puff.
+  pub readonly is_helped: Bool = false,
   have_fish_turned: Bool = true,
 }
   // The sea has the boat's two holds, and then the wreck's own reef and currents.
@@ -35,6 +37,9 @@ pub type Dive {
   claim @have_fish_turned or (@puffs.size > 0 and (not @sea.is_still() or @has_lift()))
 
   claim every method { @continues(old self) }
+
+  // No puff or tick makes a dive helped, or makes a helped one unhelped.
+  claim every method except [accept_help] { @is_helped == old @is_helped }
 
   // A dive that has been won or lost stays that way.
   claim every method {
@@ -64,6 +69,7 @@ spec fn Dive.continues(self, earlier: Dive) -> Bool {
 pub fn Dive.new(wreck: Wreck) -> Dive {
   claim identical(result.wreck.value, wreck) and result.sea.pockets == wreck.pockets()
   claim result.puffs.is_empty() and result.sea.is_still() and result.sea.lost == 0
+  claim not result.is_helped
 
   sea = Sea(wreck.pockets(), currents: wreck.currents)
   Dive { wreck: Frozen.of(wreck), sea }
@@ -157,6 +163,16 @@ pub fn Dive.phase(self) -> Phase {
   if not @sea.is_still() { return :bubbling }
   if @verdict() == :lifts { return :raised }
   if @breaths_left() == 0 { :out_of_breath } else { :aiming }
+}
+
+// Does nothing unless the dolphin is ready, since there's no puff to be shown otherwise.
+pub fn Dive.accept_help(edit self) {
+  claim @is_helped == (old @is_helped or old @phase() == :aiming)
+
+  // It spends no breath, moves no air and turns no pufferfish.
+  claim identical(@puffs, old @puffs) and identical(@sea, old @sea)
+
+  if @phase() == :aiming { @is_helped = true }
 }
 
 // Returns false, and does nothing, unless the dolphin is ready.

@@ -1,4 +1,5 @@
-import ./helpers { played, puff_at }
+import json
+import ./helpers { play, played, puff_at }
 import ./wrecks { wrecks }
 
 test "the pearls for breaths and for air can come from different dives" {
@@ -41,4 +42,30 @@ test "the fleet isn't up while any one wreck is sunk, wherever the search starts
   }
 
   expect logbook.next_sunk(wrecks, start) == sunk
+}
+
+// These puffs meet both of Puddle Duck's targets.
+fn helped_win() -> Dive {
+  var dive = played(wrecks[0], [(370, 600, 7)])
+  dive.accept_help()
+  play(edit dive, [puff_at(480, 600, 5)])
+  dive
+}
+
+test "a helped win raises the wreck and sets no best, even after it's been saved" {
+  var logbook = Logbook {}
+  logbook.record_dive(helped_win())
+  logbook = json.decode<Logbook>(json.encode(logbook))
+  expect logbook.pearls(wrecks[0]) == Pearls { raised: true } and logbook.bests.is_empty()
+  expect logbook.next_sunk(wrecks, 0) == 1 and not logbook.is_empty()
+
+  logbook.record_dive(played(wrecks[0], [(370, 600, 7), (480, 600, 5)]))
+  logbook.record_dive(helped_win())
+  expect logbook.pearl_count(wrecks) == 3
+}
+
+test "a logbook from before there was help keeps its pearls, and a helped win adds none" {
+  var logbook = json.decode<Logbook>(`{"bests":{"Puddle Duck":{"breaths":2,"air":13}}}`)
+  logbook.record_dive(helped_win())
+  expect logbook.pearls(wrecks[0]) == Pearls { raised: true, quick: true }
 }
