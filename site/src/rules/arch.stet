@@ -61,6 +61,10 @@ pub fn Arch.area_above(self, y: Int) -> Int {
 // below it.
 pub fn Arch.is_within(self, margin: Int, point: Point) -> Bool {
   if point.x < @left.x - margin or point.x > @right.x + margin { return false }
+
+  // A hint asks this millions of times, and mostly of points that are far above or below.
+  if point.y < @crown.y - thickness_at_crown - margin { return false }
+  if point.y >= max(@left.y, @right.y) + margin { return false }
   x = point.x.clamp(@left.x, @right.x)
   @top_at(x) - margin <= point.y < @ceiling_at(x) + margin
 }

@@ -39,7 +39,14 @@ pub fn Puff.center(self, dolphin: Point) -> Point {
   if distance <= reach(@size) { aim } else { dolphin.toward(aim, reach(@size), distance) }
 }
 
-// Where each unit stops. They fan out sideways, and rock cuts their flight short.
+// Where each unit would stop in open water. They fan out sideways.
+pub fn Puff.targets(self, dolphin: Point) -> List<Point> {
+  center = @center(dolphin)
+  leftmost = center.x - (@size - 1) * gap_in_fan / 2
+  List.filled_by(@size, unit => Point { ..center, x: leftmost + unit * gap_in_fan })
+}
+
+// Where each unit stops, since rock cuts its flight short.
 pub fn Puff.landings(self, dolphin: Point, pockets: [Pocket]) -> List<Point> {
   claim result.size == @size
 
@@ -48,11 +55,7 @@ pub fn Puff.landings(self, dolphin: Point, pockets: [Pocket]) -> List<Point> {
     landing == dolphin or (every pocket in pockets { not pocket.arch.is_within(0, landing) })
   }
 
-  center = @center(dolphin)
-  leftmost = center.x - (@size - 1) * gap_in_fan / 2
-  List.filled_by(@size, unit => {
-    last_clear_point(dolphin, Point { ..center, x: leftmost + unit * gap_in_fan }, pockets)
-  })
+  @targets(dolphin).map(target => last_clear_point(dolphin, target, pockets))
 }
 
 pub fn Puff.bubbles(self, dolphin: Point, pockets: [Pocket]) -> List<Bubble> {
@@ -71,7 +74,7 @@ pub fn Puff.bubbles(self, dolphin: Point, pockets: [Pocket]) -> List<Bubble> {
   })
 }
 
-fn last_clear_point(from: Point, to: Point, pockets: [Pocket]) -> Point {
+pub fn last_clear_point(from: Point, to: Point, pockets: [Pocket]) -> Point {
   claim result == from or not is_near_rock(result, pockets)
 
   steps = from.distance_to(to) / 3 + 1

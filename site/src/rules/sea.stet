@@ -82,6 +82,16 @@ pub fn Sea.way_up(self, from: Point) -> List<Point> {
   way
 }
 
+// The pocket that air would reach first from here, or none if it would reach the surface.
+pub fn Sea.pocket_above(self, from: Point) -> Int? {
+  var bubble = Bubble { at: from, motion: :rising }
+  loop {
+    :goes_on(moved) = bubble.next_move(@pockets, @currents) else return none
+    if moved.motion is :sliding(index) { return index }
+    bubble = moved
+  }
+}
+
 pub fn Sea.release(edit self, bubbles: [Bubble]) {
   claim @total == old @total + bubbles.size and @bubbles == old @bubbles + bubbles
   claim @pockets == old @pockets and @lost == old @lost
