@@ -116,3 +116,22 @@ fn Forecast.pass_on(self, edit position: Position, step: Step) {
   index = step.to else return
   for _ in 0..step.units { @receive(edit position, index) }
 }
+
+// The air in the reef that could still come out of it. A plain ledge never gives any up.
+pub fn Forecast.loose_air(self, position: [Int]) -> Int {
+  var total = 0
+  for index, states in @states {
+    pocket = states[position[index]].pocket
+    if pocket.kind != :fixed { total += pocket.held }
+  }
+
+  total
+}
+
+// No two positions have the same number.
+pub fn Forecast.number_of(self, position: [Int]) -> Int {
+  var number = 0
+  for index, states in @states { number = number * states.size + position[index] }
+
+  number
+}
