@@ -111,8 +111,12 @@ button.primary { border: 0; background: var(--gold); color: #2b2003; font-weight
 .count div { display: block; }
 .count dd { margin: 0; font-size: 1.25rem; font-variant-numeric: tabular-nums; font-weight: 600; }
 
-.second-thoughts { display: grid; grid-template-columns: 1fr 1fr; gap: 8px; }
-.second-thoughts button { min-height: 36px; font-size: 0.88rem; }
+/* The columns don't depend on the labels, so nothing moves when Hint's changes. */
+.second-thoughts { display: grid; grid-template-columns: 3fr 4.4fr 3.4fr; gap: 6px; }
+.second-thoughts button { gap: 4px; min-width: 0; min-height: 36px; padding-inline: 0; font-size: 0.88rem; white-space: nowrap; }
+
+/* There's always room for the words, so that what's below them doesn't jump. */
+.hint-words { min-height: 2lh; font-size: 0.9rem; line-height: 1.3; }
 
 .hint {
   position: absolute;

@@ -19,11 +19,18 @@ fn obey(order: Order) {
   match order {
     :bigger => game.choose_size(game.size + 1)
     :smaller => game.choose_size(game.size - 1)
+    :hint => game.press_hint()
     :undo => game.undo()
     :restart => game.restart()
     :mute => sound.toggle_mute()
     :help => @is_help_open = true
   }
+}
+
+// A held key would go on to the second step of a hint.
+fn press_key(event: KeyEvent) {
+  order = @listener.press(event, commands) else return
+  if not (order == :hint and event.repeat) { obey(order) }
 }
 
 action close_help() {
@@ -35,10 +42,7 @@ action close_help() {
 }
 
 view Page() {
-  <main
-    class="dark"
-    on.keydown={if @listener.press(event, commands) is some(order) { obey(order) }}
-  >
+  <main class="dark" on.keydown={press_key(event)}>
     <Heading/>
     <div class="stage"><Stage/><FirstHint/><Outcome/><ReefList/></div>
     <Controls/>

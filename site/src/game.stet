@@ -1,7 +1,9 @@
 // The game that's being played, and all that can change it.
 import storage
+import worker
 import extra/undo { History }
 import ./rules/dive { Dive }
+import ./rules/hint { Hint, find_hint }
 import ./rules/logbook { Logbook }
 import ./rules/puff { Puff, PuffSize, in_open_water, largest_puff }
 import ./rules/sea { Event }
@@ -11,6 +13,9 @@ import ./rules/wrecks { wrecks }
 import ./sound
 
 const ticks_a_second = 60.0
+
+// Not every browser counts the taps of a double tap, so no hint is ready in time for the second.
+const shortest_thought = 500ms
 
 live saved = storage.slot("logbook", Logbook())
 pub live logbook = @saved.value
@@ -32,6 +37,10 @@ var aim = first_aim(@wreck)
 var hover: Point? = none
 
 pub live puff = Puff { aim: @hover else @aim, size: @size }
+
+pub var hint: Hint? = none
+pub live is_thinking = think.running
+pub live can_hint = @phase is :aiming | :out_of_breath
 
 // The part of a tick that the last frame had left over.
 var spare_ticks = 0.0
@@ -59,6 +68,7 @@ pub fn blow() {
   before = copy @dive
   if not @dive.blow(@puff) { return }
   @history.record(before)
+  clear_hint()
   @aim = in_open_water(@puff.aim)
   sound.play_puff(@size)
   focus_sea()
@@ -71,7 +81,7 @@ pub fn undo() {
   // Undo never gives or takes a pearl.
   claim never uses Storage.set
 
-  @history.undo(edit @dive)
+  if @history.undo(edit @dive) { clear_hint() }
 
   // A lost dive comes back with its card, which takes the focus.
   if @phase != :out_of_breath { focus_sea() }
@@ -80,6 +90,7 @@ pub fn undo() {
 pub fn restart() {
   if not @can_restart { return }
   @history.record(replace(edit @dive, Dive(@wreck)))
+  clear_hint()
   focus_sea()
 }
 
@@ -88,8 +99,43 @@ pub fn visit(index: Int) {
   @wreck_index = index
   @dive = Dive(@wreck)
   @history.clear()
+  clear_hint()
   aim_at(first_aim(@wreck))
   focus_sea()
+}
+
+// The first press asks where the dive stands, and the next acts on the answer.
+pub fn press_hint() {
+  if not @can_hint { return }
+  match @hint {
+    none => think()
+    some(:take_back(breaths)) => for _ in 0..breaths { undo() }
+    some(:raise_in(_, _)) => {}
+  }
+}
+
+action think() {
+  skip if running
+
+  (dives, started) = (dives_back_to_start(), Clock.monotonic())
+
+  // If a worker's script can't be loaded, the sea stands still for a moment instead.
+  found = await worker.run(() => find_hint(dives)) else find_hint(dives)
+  await sleep(shortest_thought - (Clock.monotonic() - started))
+  @hint = found
+}
+
+// The dive, and then what each Undo of one of its breaths would bring back.
+fn dives_back_to_start() -> List<Dive> {
+  var steps = copy @history, earlier = copy @dive, dives: List<Dive> = [@dive]
+  while not earlier.puffs.is_empty() and steps.undo(edit earlier) { dives.push(earlier) }
+  dives
+}
+
+// This also drops an answer that's still on its way.
+fn clear_hint() {
+  think.stop()
+  @hint = none
 }
 
 // The rules run at one rate on every screen.

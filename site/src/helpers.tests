@@ -75,3 +75,16 @@ pub fn is_in_window(tab: BrowserTab, target: Str, width: Int, height: Int) -> Bo
     and box.x + box.width <= F64(width)
     and box.y + box.height <= F64(height)
 }
+
+pub fn hint_words(tab: BrowserTab) -> Text { tab.texts(css(".hint-words [role=status]")).join("") }
+
+// Waits for the dolphin to finish thinking, and returns what it says.
+pub fn answer(tab: BrowserTab) -> Text {
+  expect becomes_true(5s, () => hint_words(tab) != "The dolphin is thinking…")
+  hint_words(tab)
+}
+
+pub fn ask(tab: BrowserTab) -> Text {
+  tab.click("Hint")
+  answer(tab)
+}

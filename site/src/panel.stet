@@ -1,6 +1,7 @@
 // The controls and the figures beside the sea.
 import icons { Icon }
 import ./game
+import ./hint_button { HintButton, HintWords }
 import ./rules/boat { Ends }
 import ./rules/dive { Dive, breaths_in_a_dive }
 import ./rules/puff { largest_puff }
@@ -40,7 +41,9 @@ pub view Controls() {
       <button disabled={not game.can_restart} on.click={game.restart()}>
         <Icon name={icons.rotate_ccw}/>"Start over"
       </button>
+      <HintButton/>
     </div>
+    <HintWords/>
   </section>
 }
 

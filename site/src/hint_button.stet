@@ -1,0 +1,39 @@
+// The Hint button, and what the dolphin has to say.
+import ./game
+import ./rules/hint { Hint }
+
+// A mouse doesn't give this the focus, or the Space that was meant to puff would press it again.
+pub view HintButton() {
+  <button
+    disabled={not game.can_hint}
+    on.mousedown.prevent={}
+    on.click={if event.click_count <= 1 { game.press_hint() }}
+  >
+    match game.hint {
+      none => "Hint"
+      some(:raise_in(_, _)) => "Show me"
+      some(:take_back(_)) => "Go back"
+    }
+  </button>
+}
+
+pub view HintWords() {
+  <div class="hint-words">
+    <p role="status">
+      if game.hint is some(hint) {
+        {describe(hint)}
+      } else if game.is_thinking {
+        "The dolphin is thinking…"
+      }
+    </p>
+  </div>
+}
+
+fn describe(hint: Hint) -> Text {
+  match hint {
+    :raise_in(breaths, _) =>
+      "She can be raised in {breaths.with_noun("more breath", "more breaths")}."
+    :take_back(breaths) =>
+      "The dolphin can see no way from here. Take back {breaths.with_noun("breath", "breaths")}."
+  }
+}
