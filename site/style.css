@@ -116,7 +116,10 @@ button.primary { border: 0; background: var(--gold); color: #2b2003; font-weight
 .second-thoughts button { gap: 4px; min-width: 0; min-height: 36px; padding-inline: 0; font-size: 0.88rem; white-space: nowrap; }
 
 /* There's always room for the words, so that what's below them doesn't jump. */
-.hint-words { min-height: 2lh; font-size: 0.9rem; line-height: 1.3; }
+.hint-words { display: grid; align-content: center; min-height: 4.4rem; line-height: 1.3; }
+.hint-words [role="status"] { font-size: 0.9rem; }
+.price { color: var(--mist); font-size: 0.78rem; }
+.price.paid { color: var(--gold); }
 
 .hint {
   position: absolute;

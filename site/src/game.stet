@@ -27,7 +27,7 @@ pub live phase = @dive.phase()
 
 var history = new_history()
 pub live can_undo = @history.can_undo()
-pub live can_restart = not @dive.puffs.is_empty()
+pub live can_restart = not @dive.puffs.is_empty() or @dive.is_helped
 
 pub var size: PuffSize = 6
 var aim = first_aim(@wreck)
@@ -81,7 +81,10 @@ pub fn undo() {
   // Undo never gives or takes a pearl.
   claim never uses Storage.set
 
+  // With no breath to take back, the step is a Start over, and the earlier dive returns as it was.
+  stays_helped = @dive.is_helped and not @dive.puffs.is_empty()
   if @history.undo(edit @dive) { clear_hint() }
+  if stays_helped { @dive.accept_help() }
 
   // A lost dive comes back with its card, which takes the focus.
   if @phase != :out_of_breath { focus_sea() }
@@ -110,8 +113,17 @@ pub fn press_hint() {
   match @hint {
     none => think()
     some(:take_back(breaths)) => for _ in 0..breaths { undo() }
-    some(:raise_in(_, _)) => {}
+    some(:raise_in(_, first)) => show(first)
   }
+}
+
+fn show(next: Puff) {
+  claim Dive.blow never called and Dive.tick never called
+
+  @dive.accept_help()
+  @size = next.size
+  aim_at(next.aim)
+  focus_sea()
 }
 
 action think() {

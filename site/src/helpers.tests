@@ -84,6 +84,13 @@ pub fn answer(tab: BrowserTab) -> Text {
   hint_words(tab)
 }
 
+pub fn is_helped(tab: BrowserTab) -> Bool {
+  said = tab.texts(css(".price"))
+  if said == ["This dive is helped, so it can win only the “Raise her” pearl."] { return true }
+  expect said == ["A hint is free. After Show me, a dive can win only the “Raise her” pearl."]
+  false
+}
+
 pub fn ask(tab: BrowserTab) -> Text {
   tab.click("Hint")
   answer(tab)

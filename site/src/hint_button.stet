@@ -26,6 +26,13 @@ pub view HintWords() {
         "The dolphin is thinking…"
       }
     </p>
+    <p class="price" class.paid={game.dive.is_helped} aria-live="polite">
+      if game.dive.is_helped {
+        "This dive is helped, so it can win only the “Raise her” pearl."
+      } else {
+        "A hint is free. After Show me, a dive can win only the “Raise her” pearl."
+      }
+    </p>
   </div>
 }
 

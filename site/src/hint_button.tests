@@ -1,5 +1,5 @@
 import test_tabs { css, wait }
-import ./helpers { answer, ask, click_sea, counts, hint_words, holds, open_game, puff, sea, settle }
+import ./helpers { answer, ask, click_sea, counts, hint_words, holds, is_helped, open_game, puff, sea, settle }
 
 with test_tabs
 
@@ -28,7 +28,7 @@ test "Go back undoes the fewest breaths that leave a way, as Undo would" {
   expect ask(tab) == "The dolphin can see no way from here. Take back 2 breaths."
   tab.click("Go back")
   expect holds(tab) == ["18", "0"] and tab.is_visible("3 breaths left") and hint_words(tab) == ""
-  expect ask(tab) == "She can be raised in 3 more breaths."
+  expect ask(tab) == "She can be raised in 3 more breaths." and not is_helped(tab)
   for _ in 0..2 { tab.click("Undo") }
   expect holds(tab) == ["0", "0"] and tab.is_visible("5 breaths left") and tab.is_disabled("Undo")
 }
@@ -43,6 +43,10 @@ test "H works when the dolphin is out of breath" {
   tab.press("h")
   expect holds(tab) == ["4", "0"] and tab.is_focused(sea())
   expect ask(tab) == "She can be raised in 1 more breath."
+  tab.press("h")
+  tab.press("space")
+  settle(tab)
+  expect tab.is_visible("She floats!")
 
   // The dive before this one is still in the history, and is no part of the answer.
   tab.press("r")

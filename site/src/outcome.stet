@@ -43,7 +43,8 @@ view Raised() {
   <section class="outcome" aria-label="Outcome" on.keydown={ignore_held_space(event)}>
     <h2>"{game.wreck.name} is afloat!"</h2>
     <p>
-      "You used {@effort.breaths.with_noun("breath", "breaths")} and {@effort.air} units of air."
+      "You used {@effort.breaths.with_noun("breath", "breaths")} and {@effort.air} units of air"
+      if game.dive.is_helped { ", with help." } else { "." }
     </p>
     <Goals/>
     if @next is none {
