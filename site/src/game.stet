@@ -39,6 +39,7 @@ var hover: Point? = none
 pub live puff = Puff { aim: @hover else @aim, size: @size }
 
 pub var hint: Hint? = none
+pub var marked: Puff? = none
 pub live is_thinking = think.running
 pub live can_hint = @phase is :aiming | :out_of_breath
 
@@ -121,6 +122,7 @@ fn show(next: Puff) {
   claim Dive.blow never called and Dive.tick never called
 
   @dive.accept_help()
+  @marked = next
   @size = next.size
   aim_at(next.aim)
   focus_sea()
@@ -148,6 +150,7 @@ fn dives_back_to_start() -> List<Dive> {
 fn clear_hint() {
   think.stop()
   @hint = none
+  @marked = none
 }
 
 // The rules run at one rate on every screen.

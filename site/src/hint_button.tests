@@ -1,5 +1,7 @@
 import test_tabs { css, wait }
-import ./helpers { answer, ask, click_sea, counts, hint_words, holds, is_helped, open_game, puff, sea, settle }
+import ./helpers {
+  answer, ask, click_sea, counts, hint_words, holds, is_helped, open_game, puff, sea, settle,
+}
 
 with test_tabs
 

@@ -2,6 +2,7 @@
 import browser
 import ./game
 import ./paint/brush { picture_height, picture_width }
+import ./paint/mark { is_on_mark }
 import ./paint/picture { Scene, paint_picture }
 import ./paint/poses { Poses }
 import ./rules/space { Point }
@@ -9,7 +10,7 @@ import ./rules/space { Point }
 const longest_frame_ms = 250.0
 const arrow_step = 10
 
-// On a canvas that's narrower than this, the tags shrink less than the picture does.
+// On a canvas that's narrower than this, the tags and the mark shrink less than the picture does.
 const full_size_tags_width = 720.0
 
 // How far the wheel has to turn to change the puff by one unit.
@@ -69,12 +70,20 @@ fn drags_aim(event: PointerEvent) -> Bool { event.touch or (event.pen and event.
 // With one of these keys held, the wheel is the browser's. A trackpad's pinch comes with Ctrl.
 fn sizes_puff(wheel: PointerEvent) -> Bool { not (wheel.ctrl or wheel.alt or wheel.meta) }
 
+// Anywhere on the mark stands for the aim that was shown.
 fn place_of(event: PointerEvent) -> Point {
   scale = picture_width / event.width
-  Point {
+  place = Point {
     x: (event.x * scale).round().to_int_clamped(),
     y: (event.y * scale).round().to_int_clamped(),
   }
+
+  shown = game.marked else return place
+  if is_on_mark(place, game.dive, shown, tag_zoom_at(event.width)) { shown.aim } else { place }
+}
+
+fn tag_zoom_at(canvas_width: F64) -> F64 {
+  (full_size_tags_width / max(canvas_width, 1.0)).clamp(1.0, 1.9)
 }
 
 fn press_key(event: KeyEvent) {
@@ -116,13 +125,13 @@ fn animate(canvas: HTMLCanvasElement) {
 
     scale = fit(canvas)
     pen.set_transform(scale, 0, 0, scale, 0, 0)
-    tag_zoom = (full_size_tags_width / F64(max(canvas.client_width, 1))).clamp(1.0, 1.9)
     paint_picture(pen, Scene {
       wreck: game.wreck,
       dive: game.dive,
       puff: game.puff,
+      marked: game.marked,
       poses,
-      tag_zoom,
+      tag_zoom: tag_zoom_at(F64(canvas.client_width)),
     })
   }
 }

@@ -11,6 +11,7 @@ import ./brush { Pen, at }
 import ./current { paint_current }
 import ./distance { paint_distance, paint_perch, paint_support }
 import ./dolphin { paint_swimmer }
+import ./mark { paint_mark }
 import ./markers { paint_hold_markers, paint_pocket_markers }
 import ./plants { paint_kelp, paint_ledge_life, paint_seabed_life }
 import ./poses { PocketPose, Poses }
@@ -24,7 +25,14 @@ import ./water { paint_seabed, paint_shallows, paint_water }
 // The view follows a rising boat this far up, to make room for its sail.
 const view_rise = 170.0
 
-pub data Scene { wreck: read Wreck, dive: read Dive, puff: Puff, poses: read Poses, tag_zoom: F64 }
+pub data Scene {
+  wreck: read Wreck,
+  dive: read Dive,
+  puff: Puff,
+  marked: Puff?,
+  poses: read Poses,
+  tag_zoom: F64,
+}
 
 pub fn paint_picture(pen: Pen, scene: Scene) {
   (dive, poses) = (scene.dive, scene.poses)
@@ -38,6 +46,7 @@ pub fn paint_picture(pen: Pen, scene: Scene) {
   paint_reef(pen, scene)
   paint_swimmer(pen, scene, salvage)
   paint_shallows(pen, poses.seconds)
+  if scene.marked is some(shown) { paint_mark(pen, dive, shown, scene.tag_zoom) }
   if dive.phase() == :aiming { paint_aim(pen, dive, scene.puff, poses.seconds) }
   paint_bubbles(pen, dive.sea.bubbles)
   paint_ripples(pen, poses.ripples)
