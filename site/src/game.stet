@@ -111,6 +111,7 @@ pub fn visit(index: Int) {
 // The first press asks where the dive stands, and the next acts on the answer.
 pub fn press_hint() {
   if not @can_hint { return }
+  Window.scroll_into_view("hint-words")
   match @hint {
     none => think()
     some(:take_back(breaths)) => for _ in 0..breaths { undo() }
@@ -125,6 +126,7 @@ fn show(next: Puff) {
   @marked = next
   @size = next.size
   aim_at(next.aim)
+  Window.scroll_into_view("sea")
   focus_sea()
 }
 

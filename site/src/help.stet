@@ -26,6 +26,18 @@ pub view Help(on.close) {
         "end has over {greatest_tilt} units more to spare than the other."
       </li>
       <li><b>"Pearls "</b>"for few breaths and for little air can be won on different dives."</li>
+      <li>
+        <b>"Hint "</b>
+        "is free. It gives the fewest breaths that can still raise her, or else how many to take "
+        "back, which Go back then undoes. It tries every size of puff at aims on a grid, so a "
+        "finer aim may do better."
+      </li>
+      <li>
+        <b>"Show me "</b>
+        "sets your aim and size for the next puff, and marks where it will land. A click or a tap "
+        "on the mark aims as shown. The dive is then helped, and can win only the “Raise her” "
+        "pearl. Undo leaves it helped, and Start over begins one that isn't."
+      </li>
     </ul>
     <shortcuts.Sheet commands={commands}/>
     <button class="primary" on.click={on.close()}>"Dive in"</button>

@@ -18,7 +18,7 @@ pub view HintButton() {
 }
 
 pub view HintWords() {
-  <div class="hint-words">
+  <div id="hint-words" class="hint-words">
     <p role="status">
       if game.hint is some(hint) {
         {describe(hint)}
