@@ -1,6 +1,6 @@
 import random
 import test_tabs { BrowserTab, css, wait }
-import ./helpers { click_sea, counts, holds, open_game, puff, sea, settle }
+import ./helpers { answer, click_sea, counts, holds, is_helped, open_game, puff, sea, settle }
 
 with test_tabs
 
@@ -99,38 +99,67 @@ fn shown(tab: BrowserTab) -> List<Text> {
   tab.texts(css("header h2, .reef li, .breaths li, .gauge p, .boat [role=status], .count dd"))
 }
 
+// `attempt` tells one dive from another, since help belongs to a whole dive.
+data Step { shown: List<Text>, attempt: Int }
+
 test "in any game, Undo goes back through just the dives that were had at this wreck" {
-  set_time_limit(2m)
-  var rng = random.new(each(1, 2, 3, 4)), earlier = List<List<Text>>()
+  set_time_limit(4m)
+  var rng = random.new(each(1, 2, 3, 4)), earlier = List<Step>(), attempt = 0, helped = Set<Int>()
   tab = open_game()
-  for _ in 0..50 {
+  for turn in 1..=60 {
     (before, pearls) = (shown(tab), tab.stored(:local, "logbook"))
     (can_puff, is_fresh) =
       (tab.is_enabled(css(".controls .primary")), tab.is_visible("5 breaths left"))
     expect tab.is_disabled("Undo") == earlier.is_empty()
-      and tab.is_disabled("Start over") == is_fresh
-    match rng.below(20) {
+      and tab.is_disabled("Start over") == (is_fresh and not helped.has(attempt))
+    expect is_helped(tab) == helped.has(attempt)
+    match rng.below(24) {
       0..=7 if can_puff => {
         tab.type("Puff size", "{rng.between(4, 8)}")
         click_sea(tab, 370 + 110 * rng.below(2), 600)
-        earlier.push(before)
+        earlier.push(Step { shown: before, attempt })
         if rng.below(3) > 0 { settle(tab) } else { wait(1s) }
       }
       0..=7 => wait(1s)
       8..=11 => {
         tab.press("r")
-        if not is_fresh { earlier.push(before) }
+        if not is_fresh or helped.has(attempt) {
+          earlier.push(Step { shown: before, attempt })
+          attempt = turn
+        }
+
         expect tab.is_visible("5 breaths left") and holds(tab) == ["0", "0"]
       }
       12..=18 => {
         tab.press("u")
-        expect shown(tab) == (earlier.pop() else before)
+        step = earlier.pop() else Step { shown: before, attempt }
+        attempt = step.attempt
+        expect shown(tab) == step.shown
         expect tab.stored(:local, "logbook") == pearls
+      }
+      19..=22 => {
+        if tab.is_visible("Hint") { tab.press("h") }
+        words = answer(tab)
+        expect shown(tab) == before
+        tab.press("h")
+        if words.starts_with("She can be raised") { helped.add(attempt) }
+        var now = before
+        for _ in 0..breaths_to_take_back(words) {
+          now = (earlier.pop() else panic("there's a breath to take back")).shown
+        }
+
+        expect shown(tab) == now
       }
       else => {
         tab.click(if before[0] == "Puddle Duck" { "Old Grumble" } else { "Puddle Duck" })
         earlier.clear()
+        attempt = turn
       }
     }
   }
+}
+
+fn breaths_to_take_back(words: Str) -> Int {
+  (_, some(rest)) = words.cut_text("Take back ") else return 0
+  rest.cut(' ').0.to_int() else panic("a number comes next")
 }
