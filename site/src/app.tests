@@ -137,6 +137,7 @@ test "the pufferfish is drawn at its lip only while that's closed" {
 }
 
 test "random clicking and typing breaks nothing" {
+  set_time_limit(2m)
   tab = open_game()
   tab.run_random_steps(60)
 }

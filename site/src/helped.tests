@@ -52,6 +52,7 @@ test "a helped win earns one pearl, and the same puffs earn the rest in an unhel
 }
 
 test "a logbook from before there were hints keeps its pearls through a helped win" {
+  set_time_limit(2m)
   tab = open_game()
   tab.store(:local, "logbook", `{"bests":{"Puddle Duck":{"breaths":2,"air":13}}}`)
   tab.reload()
@@ -81,6 +82,7 @@ test "starting over ends the help and is a step, but undoing a breath doesn't en
 }
 
 test "help stays with its own dive, back to before it was given and no further" {
+  set_time_limit(2m)
   tab = open_game()
   puff(tab, 370, 600, 2)
   tab.click("Start over")

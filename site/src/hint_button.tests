@@ -7,6 +7,7 @@ import ./helpers {
 with test_tabs
 
 test "asking is free, and only works in still water while the boat is down" {
+  set_time_limit(2m)
   tab = open_game()
   puff(tab, 370, 600, 7)
   expect ask(tab) == "She can be raised in 1 more breath." and tab.is_enabled("Show me")

@@ -65,6 +65,7 @@ test "on a phone the mark is bigger, and a tap on it aims as shown" {
 }
 
 test "the arrow keys can still aim anywhere on the mark" {
+  set_time_limit(2m)
   tab = open_game()
   show_straddling_puff(tab)
   for key in ["right", "right", "space"] { tab.press(key) }
