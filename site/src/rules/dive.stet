@@ -6,6 +6,9 @@ import ./wreck { Effort, Wreck }
 
 pub const breaths_in_a_dive = 5
 
+// A press that comes this soon after the last puff is taken for part of the same one.
+const double_press = 500ms
+
 pub type Phase = aiming | bubbling | raised | out_of_breath
 
 pub type Dive {
@@ -165,6 +168,22 @@ pub fn Dive.phase(self) -> Phase {
   if @breaths_left() == 0 { :out_of_breath } else { :aiming }
 }
 
+// Whether the player can aim a puff, either in still water or early.
+pub fn Dive.can_puff(self) -> Bool {
+  claim result == (@puffs.size < 5 and not @is_afloat())
+
+  @breaths_left() > 0 and @phase() != :raised
+}
+
+pub fn Dive.heeds_press(self, since_last_puff: Duration) -> Bool {
+  claim result == (@can_puff() and (@sea.bubbles.is_empty() or since_last_puff > 500ms))
+
+  // Someone who waits for the air is heeded just when the dolphin is ready, however quick they are.
+  claim if @sea.bubbles.is_empty() { result == (@phase() == :aiming) }
+
+  @can_puff() and (@sea.is_still() or since_last_puff > double_press)
+}
+
 // Does nothing unless the dolphin is ready, since there's no puff to be shown otherwise.
 pub fn Dive.accept_help(edit self) {
   claim @is_helped == (old @is_helped or old @phase() == :aiming)
@@ -192,7 +211,7 @@ pub fn Dive.blow(edit self, puff: Puff) -> Bool {
 }
 
 // The pufferfish turn once each puff has settled, unless the boat is already lifting. So a puff
-// always meets the reef that the player saw.
+// meets the same reef all the way up.
 pub fn Dive.tick(edit self) -> List<Event> {
   claim Sea.tick.calls.size == 1
   claim @puffs == old @puffs
@@ -207,4 +226,12 @@ pub fn Dive.tick(edit self) -> List<Event> {
   }
 
   events
+}
+
+// Runs all the ticks that waiting for the air would, and so ends just as waiting would.
+pub fn Dive.settle(edit self) {
+  claim @sea.is_still() and @puffs == old @puffs
+  claim if old @sea.is_still() { identical(self, old self) }
+
+  while not @sea.is_still() { _ = @tick() }
 }

@@ -51,6 +51,22 @@ test "the dolphin waits for its last puff to settle" {
   expect dive.breaths_left() == 4
 }
 
+test "while air is on its way, a press is heeded once half a second has passed" {
+  var dive = new_dive()
+  expect dive.heeds_press(0s) and dive.blow(under_bow(3))
+  expect dive.can_puff() and not dive.heeds_press(500ms) and dive.heeds_press(501ms)
+  dive.settle()
+  expect dive.heeds_press(0s) and dive.air() == Ends { bow: 3, stern: 0 }
+}
+
+test "no press is heeded after the fifth breath, or once the boat is up" {
+  var spent = new_dive(), won = new_dive()
+  play(edit spent, [1, 1, 1, 1].map(under_bow))
+  expect spent.blow(under_bow(1)) and not spent.heeds_press(1s)
+  play(edit won, [under_bow(6), under_stern(5)])
+  expect not won.heeds_press(1s)
+}
+
 test "a full hold spills into the sea, and not into the other hold" {
   var dive = new_dive()
   play(edit dive, [10, 10].map(under_bow))

@@ -48,7 +48,7 @@ fn raises(start: Dive, way: [Puff]) -> Bool {
   var dive = copy start
   for puff in way {
     if not dive.blow(puff) { return false }
-    while dive.phase() == :bubbling { _ = dive.tick() }
+    dive.settle()
   }
 
   dive.phase() == :raised
