@@ -43,6 +43,9 @@ pub var marked: Puff? = none
 pub live is_thinking = think.running
 pub live can_hint = @phase is :aiming | :out_of_breath
 
+// When the press that last puffed was made, on the clock that stamps events.
+var last_puff_at = 0s
+
 // The part of a tick that the last frame had left over.
 var spare_ticks = 0.0
 
@@ -65,9 +68,24 @@ pub fn nudge_aim(dx: Int, dy: Int) { aim_at(Point { x: @puff.aim.x + dx, y: @puf
 
 pub fn choose_size(units: Int) { @size = units.clamp(1, largest_puff) }
 
-pub fn blow() {
+// A press is timed by its event's stamp, since a busy page may hear of it much later.
+pub fn blow(time_stamp: F64) {
+  // One press never spends two breaths.
+  claim Dive.blow.calls.size <= 1
+
+  // A press that's ignored spends no breath, and doesn't hurry the air.
+  claim before Dive.blow(_, _) { Dive.heeds_press returned true }
+  claim before Dive.settle(_) { Dive.heeds_press returned true }
+
+  pressed_at = Duration.from_float_seconds(time_stamp / 1000.0) else panic("a stamp is a time")
+  if not @dive.heeds_press(pressed_at - @last_puff_at) { return }
+
+  // The earlier air arrives first, and may leave no need for this puff.
+  @dive.settle()
+  if @phase == :raised { celebrate() }
   before = copy @dive
   if not @dive.blow(@puff) { return }
+  @last_puff_at = pressed_at
   @history.record(before)
   clear_hint()
   @aim = in_open_water(@puff.aim)
@@ -157,6 +175,9 @@ fn clear_hint() {
 
 // The rules run at one rate on every screen.
 pub fn advance(seconds: F64) -> List<Event> {
+  // No breath is spent later than its press.
+  claim Dive.blow never called
+
   var events = List<Event>()
   if @phase != :bubbling { return events }
   @spare_ticks += seconds * ticks_a_second

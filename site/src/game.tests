@@ -116,8 +116,10 @@ test "in any game, Undo goes back through just the dives that were had at this w
     match rng.below(24) {
       0..=7 if can_puff => {
         tab.type("Puff size", "{rng.between(4, 8)}")
-        click_sea(tab, 370 + 110 * rng.below(2), 600)
-        earlier.push(Step { shown: before, attempt })
+        x = 370 + 110 * rng.below(2)
+        if tab.is_visible("The air is on its way…") and not puff_early_and_undo(tab, x) { continue }
+        earlier.push(Step { shown: shown(tab), attempt })
+        click_sea(tab, x, 600)
         if rng.below(3) > 0 { settle(tab) } else { wait(1s) }
       }
       0..=7 => wait(1s)
@@ -157,6 +159,16 @@ test "in any game, Undo goes back through just the dives that were had at this w
       }
     }
   }
+}
+
+// This leaves the dive as it was, but settled. Returns false if that has raised her.
+fn puff_early_and_undo(tab: BrowserTab, x: Int) -> Bool {
+  spent = tab.texts(css(".breaths .spent"))
+  click_sea(tab, x, 600)
+  is_raised = tab.is_visible("She floats!")
+  if not is_raised { tab.press("u") }
+  expect tab.texts(css(".breaths .spent")) == spent and counts(tab)[0] == "0"
+  not is_raised
 }
 
 fn breaths_to_take_back(words: Str) -> Int {

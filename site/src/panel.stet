@@ -31,7 +31,7 @@ pub view Controls() {
         on.input={game.choose_size(value)}
       />
     </div>
-    <button class="primary" disabled={game.phase != :aiming} on.click={game.blow()}>
+    <button class="primary" disabled={not game.dive.can_puff()} on.click={game.blow(event.time_stamp)}>
       "Puff {game.size.with_noun("unit", "units")}"
     </button>
     <div class="second-thoughts">

@@ -31,7 +31,7 @@ pub view Stage() {
     is_inside = 0.0 <= event.x <= event.width and 0.0 <= event.y <= event.height
     if not @is_mouse or not is_inside or event.click_count > 1 { return }
     game.hover_at(place_of(event))
-    game.blow()
+    game.blow(event.time_stamp)
   }
 
   fn turn_wheel(event: PointerEvent) {
@@ -94,7 +94,7 @@ fn press_key(event: KeyEvent) {
     "ArrowRight" => game.nudge_aim(step, 0)
     "ArrowUp" => game.nudge_aim(0, -step)
     "ArrowDown" => game.nudge_aim(0, step)
-    " " | "Enter" => if not event.repeat { game.blow() }
+    " " | "Enter" => if not event.repeat { game.blow(event.time_stamp) }
     else => return
   }
 

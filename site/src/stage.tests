@@ -6,11 +6,11 @@ import ./helpers {
 
 with test_tabs
 
-test "a second click spends nothing while the air is still moving" {
+test "a second click within half a second spends nothing while the air is still moving" {
   tab = open_game()
   click_sea(tab, 370, 580)
-  wait(1s)
-  expect counts(tab) == ["6", "1", "0"] and tab.is_disabled("Puff 6 units")
+  wait(400ms)
+  expect counts(tab) == ["6", "1", "0"]
   click_sea(tab, 370, 500)
   settle(tab)
   expect holds(tab) == ["6", "0"] and tab.is_visible("4 breaths left")
