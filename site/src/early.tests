@@ -71,6 +71,65 @@ test "after five early puffs a press does nothing, and the card waits for the la
   expect holds(tab) == ["5", "0"] and tab.is_visible("Out of breath")
 }
 
+test "a double click, a double tap or a held key spends one breath, in still water or early" {
+  set_time_limit(3m)
+  tab = open_game()
+  aim_by_finger(tab, 370, 600, 1)
+  is_early = each(false, true)
+  if is_early {
+    tab.tap("Puff 1 unit")
+    wait_for_early_turn(tab)
+  }
+
+  match each("sea", "button", "tap", "space", "enter on Puff") {
+    "sea" => {
+      point(tab, 370, 600)
+      tab.double_click(sea())
+    }
+    "button" => tab.double_click("Puff 1 unit")
+    "tap" => for _ in 0..2 {
+      tab.tap("Puff 1 unit")
+      wait(300ms)
+    }
+    "space" => hold(tab, sea(), "space")
+    else => hold(tab, "Puff 1 unit", "enter")
+  }
+
+  settle(tab)
+  expect holds(tab) == [if is_early { "2" } else { "1" }, "0"] and tab.is_focused(sea())
+  expect tab.is_visible(if is_early { "3 breaths left" } else { "4 breaths left" })
+}
+
+fn hold(tab: BrowserTab, target: Str, key: Str) {
+  tab.focus(target)
+  tab.key_down(key)
+  for _ in 0..8 {
+    wait(250ms)
+    tab.key_repeat(key)
+  }
+
+  tab.key_up(key)
+}
+
+test "the half second runs from the press that puffed, whichever control is pressed next" {
+  tab = open_game()
+  start_puff(tab, 370, 600, 1)
+  wait(450ms)
+  tab.press("space")
+  tab.click("Puff 1 unit")
+  expect counts(tab) == ["1", "1", "0"] and tab.is_visible("4 breaths left")
+  wait(100ms)
+  tab.press("enter")
+  expect counts(tab) == ["1", "2", "0"] and tab.is_visible("3 breaths left")
+}
+
+test "in still water a press puffs, however soon it follows the last" {
+  tab = open_game()
+  start_puff(tab, 370, 600, 1)
+  for key in ["u", "space"] { tab.press(key) }
+  expect tab.is_visible("4 breaths left")
+}
+
 test "an early puff is one step for Undo" {
   tab = open_game()
   tab.click("Fair Share")

@@ -5,6 +5,7 @@ import ./hint_button { HintButton, HintWords }
 import ./rules/boat { Ends }
 import ./rules/dive { Dive, breaths_in_a_dive }
 import ./rules/puff { largest_puff }
+import ./stage { is_new_press }
 
 pub view Controls() {
   <section class="controls" aria-label="The dolphin">
@@ -31,7 +32,7 @@ pub view Controls() {
         on.input={game.choose_size(value)}
       />
     </div>
-    <button class="primary" disabled={not game.dive.can_puff()} on.click={game.blow(event.time_stamp)}>
+    <button class="primary" disabled={not game.dive.can_puff()} on.click={press_puff(event)}>
       "Puff {game.size.with_noun("unit", "units")}"
     </button>
     <div class="second-thoughts">
@@ -45,6 +46,12 @@ pub view Controls() {
     </div>
     <HintWords/>
   </section>
+}
+
+// The keys go back to the sea even if the press is ignored.
+fn press_puff(event: PointerEvent) {
+  if is_new_press(event, game.phase) { game.blow(event.time_stamp) }
+  game.focus_sea()
 }
 
 pub view BoatGauges() {

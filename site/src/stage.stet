@@ -5,6 +5,7 @@ import ./paint/brush { picture_height, picture_width }
 import ./paint/mark { is_on_mark }
 import ./paint/picture { Scene, paint_picture }
 import ./paint/poses { Poses }
+import ./rules/dive { Phase }
 import ./rules/space { Point }
 
 const longest_frame_ms = 250.0
@@ -26,10 +27,9 @@ pub view Stage() {
     if @is_mouse { game.hover_at(place_of(event)) } else { game.aim_at(place_of(event)) }
   }
 
-  // The second half of a double click may be meant for a button that has just gone.
   fn click(event: PointerEvent) {
     is_inside = 0.0 <= event.x <= event.width and 0.0 <= event.y <= event.height
-    if not @is_mouse or not is_inside or event.click_count > 1 { return }
+    if not @is_mouse or not is_inside or not is_new_press(event, game.phase) { return }
     game.hover_at(place_of(event))
     game.blow(event.time_stamp)
   }
@@ -58,6 +58,12 @@ pub view Stage() {
     on.wheel={turn_wheel(event)}
     on.keydown={press_key(event)}
   ></canvas>
+}
+
+// The second half of a double click is no press, however slow it is. Later clicks are heard only
+// while air is on its way, since in still water they may be meant for a button that has just gone.
+pub fn is_new_press(click: PointerEvent, phase: Phase) -> Bool {
+  click.click_count <= 1 or (click.click_count > 2 and phase == :bubbling)
 }
 
 fn follow(event: PointerEvent) {

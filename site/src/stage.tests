@@ -16,6 +16,14 @@ test "a second click within half a second spends nothing while the air is still 
   expect holds(tab) == ["6", "0"] and tab.is_visible("4 breaths left")
 }
 
+// A test's tab has no slow double click, so this asks about the events of one. A key's click has a
+// count of 0.
+test "a double click's second half is never a press, and later clicks are only early ones" {
+  clicks = [0, 1, 2, 3, 4].map(click_count => PointerEvent { click_count })
+  expect clicks.map(click => is_new_press(click, :bubbling)) == [true, true, false, true, true]
+  expect clicks.map(click => is_new_press(click, :aiming)) == [true, true, false, false, false]
+}
+
 test "a press that's let go outside the sea spends nothing" {
   tab = open_game()
   point(tab, 370, 580)
