@@ -1,6 +1,6 @@
 // Puffs that are blown while earlier air is still on its way.
 import test_tabs { BrowserTab, css, wait }
-import ./helpers { ask, click_sea, counts, holds, on_screen, open_game, point, sea, settle }
+import ./helpers { ask, click_sea, color, counts, holds, on_screen, open_game, point, sea, settle }
 import ./rules/solutions { quick_solutions }
 import ./rules/wrecks { wrecks }
 
@@ -27,6 +27,13 @@ fn aim_by_finger(tab: BrowserTab, x: Int, y: Int, size: Int) {
   tab.finger_up()
 }
 
+// This looks for the yellow dot where a unit would land.
+fn shows_aim(tab: BrowserTab, x: Int, y: Int) -> Bool {
+  wait(300ms)
+  seen = color(tab, x, y)
+  seen.r > 220 and seen.b < 170 and tab.is_visible("The air is on its way…")
+}
+
 test "an early click puffs, and can win every pearl" {
   tab = open_game()
   start_puff(tab, 370, 600, 7)
@@ -45,6 +52,7 @@ test "a finger can aim and puff early, but Hint waits for still water" {
   tab.tap("Puff 8 units")
   wait_for_early_turn(tab)
   aim_by_finger(tab, 320, 620, 10)
+  expect shows_aim(tab, 293, 620)
   expect tab.is_enabled("Puff 10 units") and tab.is_disabled("Hint")
   tab.tap("Puff 10 units")
   settle(tab)
@@ -69,6 +77,21 @@ test "after five early puffs a press does nothing, and the card waits for the la
   expect counts(tab) == ["1", "5", "0"] and not tab.is_visible("Out of breath")
   settle(tab)
   expect holds(tab) == ["5", "0"] and tab.is_visible("Out of breath")
+}
+
+test "the aim is drawn and the dolphin follows it, for as long as a breath is left" {
+  set_time_limit(2m)
+  tab = open_game()
+  for breath in 1..=5 {
+    start_puff(tab, 370, 600, 1)
+    wait(600ms)
+    point(tab, 700, 630)
+    expect shows_aim(tab, 700, 630) == (breath < 5)
+
+    // Its beak stays at an x of 440, so its body is on the left when it faces the new aim.
+    wait(300ms)
+    expect (color(tab, 385, 628).r > 120) == (breath < 5)
+  }
 }
 
 test "a double click, a double tap or a held key spends one breath, in still water or early" {

@@ -47,7 +47,7 @@ pub fn paint_picture(pen: Pen, scene: Scene) {
   paint_swimmer(pen, scene, salvage)
   paint_shallows(pen, poses.seconds)
   if scene.marked is some(shown) { paint_mark(pen, dive, shown, scene.tag_zoom) }
-  if dive.phase() == :aiming { paint_aim(pen, dive, scene.puff, poses.seconds) }
+  if dive.can_puff() { paint_aim(pen, dive, scene.puff, poses.seconds) }
   paint_bubbles(pen, dive.sea.bubbles)
   paint_ripples(pen, poses.ripples)
 }

@@ -62,11 +62,12 @@ pub fn Poses.skip_salvage(edit self) {
   if @seconds_afloat > 0.0 { @seconds_afloat = salvage_seconds }
 }
 
-// The dolphin faces its puff as that leaves, and then keeps still until the air has settled.
+// The dolphin faces its puff as that leaves, and then its next aim. After its last breath it keeps
+// still until the air has settled.
 fn gaze(dive: Dive, aim: Point) -> Point? {
   last = dive.sea.bubbles.last() else return aim
-  :thrown(_, to, _) = last.motion else return none
-  to
+  if last.motion is :thrown(_, to, _) { return to }
+  if dive.can_puff() { aim } else { none }
 }
 
 fn Poses.turn_dolphin(edit self, dolphin: Point, aim: Point, share: F64) {
