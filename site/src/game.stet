@@ -70,21 +70,13 @@ pub fn choose_size(units: Int) { @size = units.clamp(1, largest_puff) }
 
 // A press is timed by its event's stamp, since a busy page may hear of it much later.
 pub fn blow(time_stamp: F64) {
-  // One press never spends two breaths.
-  claim Dive.blow.calls.size <= 1
-
-  // A press that's ignored spends no breath, and doesn't hurry the air.
-  claim before Dive.blow(_, _) { Dive.heeds_press returned true }
-  claim before Dive.settle(_) { Dive.heeds_press returned true }
-
   pressed_at = Duration.from_float_seconds(time_stamp / 1000.0) else panic("a stamp is a time")
-  if not @dive.heeds_press(pressed_at - @last_puff_at) { return }
+  is_early = @phase == :bubbling
+  before = @dive.press(@puff, pressed_at - @last_puff_at) else {
+    if is_early and @phase == :raised { celebrate() }
+    return
+  }
 
-  // The earlier air arrives first, and may leave no need for this puff.
-  @dive.settle()
-  if @phase == :raised { celebrate() }
-  before = copy @dive
-  if not @dive.blow(@puff) { return }
   @last_puff_at = pressed_at
   @history.record(before)
   clear_hint()
@@ -175,9 +167,6 @@ fn clear_hint() {
 
 // The rules run at one rate on every screen.
 pub fn advance(seconds: F64) -> List<Event> {
-  // No breath is spent later than its press.
-  claim Dive.blow never called
-
   var events = List<Event>()
   if @phase != :bubbling { return events }
   @spare_ticks += seconds * ticks_a_second

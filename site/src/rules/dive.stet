@@ -175,11 +175,10 @@ pub fn Dive.can_puff(self) -> Bool {
   @breaths_left() > 0 and @phase() != :raised
 }
 
-pub fn Dive.heeds_press(self, since_last_puff: Duration) -> Bool {
-  claim result == (@can_puff() and (@sea.bubbles.is_empty() or since_last_puff > 500ms))
-
-  // Someone who waits for the air is heeded just when the dolphin is ready, however quick they are.
-  claim if @sea.bubbles.is_empty() { result == (@phase() == :aiming) }
+fn Dive.heeds_press(self, since_last_puff: Duration) -> Bool {
+  claim result
+    == (@puffs.size < 5
+      and if @sea.bubbles.is_empty() { not @has_lift() } else { since_last_puff > 500ms })
 
   @can_puff() and (@sea.is_still() or since_last_puff > double_press)
 }
@@ -208,6 +207,41 @@ pub fn Dive.blow(edit self, puff: Puff) -> Bool {
   @puffs.push(puff.size)
   @have_fish_turned = false
   true
+}
+
+// What the player's press does. Any earlier air arrives first, and may leave no need for this puff.
+// Returns the dive as it was just before the puff, or none if no breath was spent.
+pub fn Dive.press(edit self, puff: Puff, since_last_puff: Duration) -> Dive? {
+  // One press never spends two breaths, or any but the one that was asked for.
+  claim @puffs == if result is none { old @puffs } else { old @puffs + [puff.size] }
+
+  // An ignored press doesn't even hurry the air. Any other puffs, unless the earlier air raises
+  // her.
+  claim if old @heeds_press(since_last_puff) {
+    (result is none) == @is_afloat()
+  } else {
+    result is none and identical(self, old self)
+  }
+
+  // The puff sets out in still water with the boat down, and the pufferfish have turned.
+  claim if result is some(before) {
+    before.sea.is_still()
+      and not before.has_lift()
+      and before.have_fish_turned
+      and before.puffs == old @puffs
+      and @sea.pockets == before.sea.pockets
+      and @sea.bubbles == puff.bubbles(@wreck.dolphin, @sea.pockets)
+  }
+
+  // For someone who waits for the air, a press is a puff and no more.
+  claim if old @sea.is_still() {
+    if result is some(before) { identical(before, old self) } else { identical(self, old self) }
+  }
+
+  if not @heeds_press(since_last_puff) { return none }
+  @settle()
+  before = copy self
+  if @blow(puff) { before } else { none }
 }
 
 // The pufferfish turn once each puff has settled, unless the boat is already lifting. So a puff

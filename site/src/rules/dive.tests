@@ -67,6 +67,13 @@ test "no press is heeded after the fifth breath, or once the boat is up" {
   expect not won.heeds_press(1s)
 }
 
+test "an early press spends no breath if the earlier air raises her" {
+  var dive = new_dive()
+  for puff in [under_bow(6), under_stern(5)] { expect dive.press(puff, 1s) is not none }
+  expect dive.press(under_stern(10), 1s) is none
+  expect dive.phase() == :raised and dive.puffs == [6, 5]
+}
+
 test "a full hold spills into the sea, and not into the other hold" {
   var dive = new_dive()
   play(edit dive, [10, 10].map(under_bow))

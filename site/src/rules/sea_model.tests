@@ -134,23 +134,24 @@ fn Model.is_afloat(self) -> Bool {
   bow + stern >= 1 and (bow - stern).abs() <= 2
 }
 
-// Plays the puffs in both, until the boat is up. A hurried dive waits a second for each puff's air,
-// and skips the rest of its trip.
+// Plays the puffs in both, until the boat is up. A hurried dive, whose presses come a second apart,
+// has to go the same way.
 fn compare(wreck: Wreck, puffs: [Puff]) {
   var dive = Dive(wreck), hurried = Dive(wreck), model = Model(wreck)
   for puff in puffs {
     for landing in model.landings(puff) { model.rise(landing) }
     if not model.is_afloat() { model.turn_fish() }
-    play(edit dive, [puff])
-    expect hurried.blow(puff)
+    expect hurried.press(puff, 1s) == dive
     for _ in 0..60 { _ = hurried.tick() }
-    hurried.settle()
+    play(edit dive, [puff])
 
-    expect hurried == dive
     expect dive.sea.pockets.map(pocket => pocket.held) == model.bowls.map(bowl => bowl.held)
     expect dive.sea.lost == model.lost and (dive.phase() == :raised) == model.is_afloat()
-    if model.is_afloat() { return }
+    if model.is_afloat() { break }
   }
+
+  hurried.settle()
+  expect hurried == dive
 }
 
 // Generated numbers lean toward zero, so they're spread over the water near the dolphin.
