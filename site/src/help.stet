@@ -12,6 +12,10 @@ pub view Help(on.close) {
       "and Space work too, with Shift for a finer aim. The wheel changes the size. A big puff is "
       "wider, and doesn't carry as far."
     </p>
+    <p>
+      "You can puff again while air is still on its way, once half a second has passed. The earlier "
+      "air skips to the end of its trip first, and if that raises her, you keep the breath."
+    </p>
     <ul>
       <li>
         <b>"Pockets "</b>"trap air until they're full, and then overflow at their highest open lip."
@@ -28,9 +32,9 @@ pub view Help(on.close) {
       <li><b>"Pearls "</b>"for few breaths and for little air can be won on different dives."</li>
       <li>
         <b>"Hint "</b>
-        "is free. It gives the fewest breaths that can still raise her, or else how many to take "
-        "back, which Go back then undoes. It tries every size of puff at aims on a grid, so a "
-        "finer aim may do better."
+        "is free, and waits for still water. It gives the fewest breaths that can still raise her, "
+        "or else how many to take back, which Go back then undoes. It tries every size of puff at "
+        "aims on a grid, so a finer aim may do better."
       </li>
       <li>
         <b>"Show me "</b>
