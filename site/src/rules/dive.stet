@@ -215,8 +215,8 @@ pub fn Dive.press(edit self, puff: Puff, since_last_puff: Duration) -> Dive? {
   // One press never spends two breaths, or any but the one that was asked for.
   claim @puffs == if result is none { old @puffs } else { old @puffs + [puff.size] }
 
-  // An ignored press doesn't even hurry the air. Any other puffs, unless the earlier air raises
-  // her.
+  // An ignored press doesn't even hurry the air. Any other press spends a breath, unless the
+  // earlier air raises her.
   claim if old @heeds_press(since_last_puff) {
     (result is none) == @is_afloat()
   } else {
