@@ -68,3 +68,54 @@ that they're only tested:
 - The page blows a puff of 10, whatever size was chosen.
 
 Having Undo write to the logbook was refused, as it should be.
+
+## 2027-01-09, again, at 8522438
+
+The code is the same as above, so that bug and those cases still stand. I looked where that review
+didn't, in the built site in Chromium. Touch, the pen and high contrast were emulated.
+
+These all went as they should:
+
+- Leaving the page, winning in another tab, and coming back to win again, with the browser's page
+  cache on and off. Storage that's blocked, and a hint when offline or with no worker script.
+- A double tap on each button of both cards, at seven phone sizes. A click behind the help, a double
+  click on Dive in, and a win while the help is open.
+- A pen, the other mouse buttons, a slow double click, the wheel with a key held, and presses whose
+  times are out of order.
+- Reduced motion, a default font of 24 pixels, three other locales, and early puffs on a processor
+  six times slower.
+- 582 random steps on the page, with hints, Undo, resizing and muting among them. After each, the
+  air added up, the boat and the pearls followed the rules, and the words on the canvas matched the
+  page's. No sound began while it was muted, and there were no errors.
+
+### Bug: by keyboard, a second press of Undo spends a breath
+
+**Input.** In a window of 1366 by 900, where nothing scrolls, blow (370, 560, 3) twice by Space at
+Puddle Duck, and let the air settle. Press Tab three times, to reach Undo. Press Enter twice, 0.2
+seconds apart.
+
+**Right answer.** Both breaths come back, leaving 5 breaths and empty holds. Undo takes back a step
+for each press, and the ticket says "No breath is spent that I didn't ask for."
+
+**What it did.** The first Enter took back a breath, and the second blew a puff, leaving 3 breaths
+and 6 in the bow, as before. Space does the same, here 0.7 seconds apart. Two Enters on the card's
+"Take back the last breath" spend that breath again, and the card comes back.
+
+It's a small one, since `U` works and the breath can be undone. It looks like the bug above, but
+needs no scrolling and no pointer.
+
+### For the owner to decide
+
+1. **In high contrast, a won pearl can't be seen.** With forced colors on, win all three at Puddle
+   Duck. The card shows nothing beside each goal, and at Marigold, button 1 has no pearls, while
+   every unwon pearl is still a ring. Both gauges' bars are gone too, though their figures stay.
+2. **The winning card shows pearls from earlier dives as if they were this one's.** Win all three at
+   Puddle Duck, and then raise her with (370, 600, 4) twice and (480, 600, 6). Under "You used 3
+   breaths and 14 units of air", it lights "in 2 breaths" and "with 12 units".
+3. **Two clicks on "Take back the last breath" replace that breath.** With 0.7 seconds between them,
+   the second lands on the sea where the card was, and blows the fifth breath there.
+4. **A triple click can spend two breaths,** as it does with 0.3 seconds between clicks. README.md
+   promises one breath only for a double click.
+5. **Puff does nothing while another finger is on the sea.** At 844 by 390, hold the aim with one
+   thumb and tap Puff with the other. It works once the first thumb is lifted.
+6. **The letter keys need a Latin layout.** On a Russian one, the `X` key doesn't change the size.
