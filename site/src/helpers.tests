@@ -34,6 +34,37 @@ pub fn click_sea(tab: BrowserTab, x: Int, y: Int) {
   tab.pointer_up()
 }
 
+// A place in the window, in pixels. It stays where it is when the page moves.
+pub data Spot { x: F64, y: F64 }
+
+pub fn middle_of(tab: BrowserTab, target: Str) -> Spot {
+  box = tab.bounding_box(target)
+  Spot { x: box.x + box.width / 2.0, y: box.y + box.height / 2.0 }
+}
+
+// Clicks or taps whatever is there now.
+pub fn press_at(tab: BrowserTab, spot: Spot, by_finger: Bool) {
+  page = tab.bounding_box(css("main"))
+  (x, y) = (spot.x - page.x, spot.y - page.y)
+  if by_finger {
+    tab.finger_down(css("main"), x, y)
+    tab.finger_up()
+  } else {
+    tab.point_at(css("main"), x, y)
+    tab.pointer_down()
+    tab.pointer_up()
+  }
+}
+
+pub fn scrolled(tab: BrowserTab) -> F64 { -tab.bounding_box(css("main")).y }
+
+// This stops at the page's end.
+pub fn scroll_to(tab: BrowserTab, top: F64) {
+  tab.hover(css(".breaths"))
+  tab.scroll_by(css(".breaths"), 0.0, top - scrolled(tab))
+  wait(300ms)
+}
+
 pub fn settle(tab: BrowserTab) {
   expect becomes_true(30s, () => not tab.is_visible("The air is on its way…"))
 }

@@ -1,0 +1,36 @@
+// Puff, Undo and Start over leave the page where it is.
+import test_tabs { wait }
+import ./helpers { holds, middle_of, open_in_window, press_at, puff, scroll_to, scrolled }
+
+with test_tabs
+
+test "in a scrolled page, Undo twice in one place takes back two breaths" {
+  set_time_limit(2m)
+  (width, height, top, by_finger, gap) =
+    each((1366, 650, 2000.0, false, 700ms), (390, 664, 160.0, true, 450ms))
+  tab = open_in_window(width, height)
+  for _ in 0..2 { puff(tab, 370, 600, 3) }
+  scroll_to(tab, top)
+  (before, undo) = (scrolled(tab), middle_of(tab, "Undo"))
+  for _ in 0..2 {
+    press_at(tab, undo, by_finger)
+    wait(gap)
+  }
+
+  expect tab.is_visible("5 breaths left") and holds(tab) == ["0", "0"]
+  expect before > 0.0 and scrolled(tab) == before
+}
+
+test "in a scrolled page, two taps on Puff blow one puff and do nothing else" {
+  tab = open_in_window(390, 664)
+  tab.type("Puff size", "1")
+  scroll_to(tab, 160.0)
+  button = middle_of(tab, "Puff 1 unit")
+  for _ in 0..2 {
+    press_at(tab, button, true)
+    wait(300ms)
+  }
+
+  expect tab.value("Puff size") == "1" and tab.is_visible("4 breaths left")
+  expect scrolled(tab) == 160.0
+}
