@@ -1,6 +1,8 @@
 // Puff, Undo and Start over leave the page where it is.
-import test_tabs { wait }
-import ./helpers { holds, middle_of, open_in_window, press_at, puff, scroll_to, scrolled }
+import random
+import test_tabs { css, wait }
+import ./helpers { holds, middle_of, open_in_window, press_at, puff, scroll_to, scrolled, sea }
+import ./rules/wrecks { wrecks }
 
 with test_tabs
 
@@ -33,4 +35,31 @@ test "in a scrolled page, two taps on Puff blow one puff and do nothing else" {
 
   expect tab.value("Puff size") == "1" and tab.is_visible("4 breaths left")
   expect scrolled(tab) == 160.0
+}
+
+// No wreck after the first can be raised in two breaths, so no card comes.
+test "however Puff, Undo and Start over are pressed, in any window, nothing moves" {
+  set_time_limit(3m)
+  (width, height) = each((320, 568), (390, 664), (667, 375), (844, 390), (1280, 600))
+  var rng = random.new(width)
+  tab = open_in_window(width, height)
+  tab.click(wrecks[1 + rng.below(wrecks.size - 1)].name)
+  steps = [("Puff 6 units", "space"), ("Undo", "u"), ("Puff 6 units", "enter"), ("Start over", "r")]
+  for way in ["click", "tap", "enter", "space", "shortcut"] {
+    for (button, shortcut) in steps {
+      wait(1100ms)
+      tab.focus(if way == "shortcut" { sea() } else { button })
+      scroll_to(tab, scrolled(tab) + middle_of(tab, button).y - F64(rng.between(30, 150)))
+      (top, spot, breaths) = (scrolled(tab), middle_of(tab, button), tab.texts(css(".breaths h3")))
+      match way {
+        "click" | "tap" => press_at(tab, spot, way == "tap")
+        "shortcut" => tab.press(shortcut)
+        key => tab.press(key)
+      }
+
+      wait(300ms)
+      expect tab.texts(css(".breaths h3")) != breaths
+      expect top > 0.0 and scrolled(tab) == top and middle_of(tab, button) == spot
+    }
+  }
 }
