@@ -38,7 +38,7 @@ action close_help() {
 
   @is_help_open = false
   await next_draw()
-  game.focus_sea()
+  game.go_to_sea()
 }
 
 view Page() {

@@ -1,4 +1,5 @@
 // The game that's being played, and all that can change it.
+import browser
 import storage
 import worker
 import extra/undo { History }
@@ -86,7 +87,14 @@ pub fn blow(time_stamp: F64) {
 }
 
 // The button that was pressed may be disabled or gone now, and the keys belong to the sea.
-pub fn focus_sea() { Window.focus("sea") }
+// The page stays where it is, since the pointer may be about to press again.
+pub fn focus_sea() { document.element("canvas#sea").focus(prevent_scroll: true) }
+
+// The page scrolls to the sea if it has to.
+pub fn go_to_sea() {
+  Window.scroll_into_view("sea")
+  focus_sea()
+}
 
 pub fn undo() {
   // Undo never gives or takes a pearl.
@@ -115,7 +123,7 @@ pub fn visit(index: Int) {
   @history.clear()
   clear_hint()
   aim_at(first_aim(@wreck))
-  focus_sea()
+  go_to_sea()
 }
 
 // The first press asks where the dive stands, and the next acts on the answer.
@@ -124,7 +132,10 @@ pub fn press_hint() {
   Window.scroll_into_view("hint-words")
   match @hint {
     none => think()
-    some(:take_back(breaths)) => for _ in 0..breaths { undo() }
+    some(:take_back(breaths)) => {
+      for _ in 0..breaths { undo() }
+      go_to_sea()
+    }
     some(:raise_in(_, first)) => show(first)
   }
 }
@@ -136,8 +147,7 @@ fn show(next: Puff) {
   @marked = next
   @size = next.size
   aim_at(next.aim)
-  Window.scroll_into_view("sea")
-  focus_sea()
+  go_to_sea()
 }
 
 action think() {

@@ -33,6 +33,16 @@ fn ignore_held_space(event: KeyEvent) {
   if event.repeat and event.key == " " { event.prevent_default() }
 }
 
+fn dive_again() {
+  game.restart()
+  game.go_to_sea()
+}
+
+fn take_back() {
+  game.undo()
+  game.go_to_sea()
+}
+
 view Raised() {
   live effort = game.dive.effort()
   live next = game.logbook.next_sunk(wrecks, game.wreck_index)
@@ -54,7 +64,7 @@ view Raised() {
       </p>
     }
     <footer>
-      <button autofocus={@next is none} on.click={game.restart()}>"Dive again"</button>
+      <button autofocus={@next is none} on.click={dive_again()}>"Dive again"</button>
       if @next is some(index) {
         <button class="primary" autofocus on.click={game.visit(index)}>"Next wreck"</button>
       }
@@ -67,8 +77,8 @@ view OutOfBreath() {
     <h2>"Out of breath"</h2>
     <p>{advice(game.dive)}</p>
     <footer>
-      <button on.click={game.undo()}>"Take back the last breath"</button>
-      <button class="primary" autofocus on.click={game.restart()}>"Try again"</button>
+      <button on.click={take_back()}>"Take back the last breath"</button>
+      <button class="primary" autofocus on.click={dive_again()}>"Try again"</button>
     </footer>
   </section>
 }

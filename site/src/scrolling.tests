@@ -1,7 +1,9 @@
 // Puff, Undo and Start over leave the page where it is.
 import random
 import test_tabs { css, wait }
-import ./helpers { holds, middle_of, open_in_window, press_at, puff, scroll_to, scrolled, sea }
+import ./helpers {
+  ask, holds, is_in_window, middle_of, open_in_window, press_at, puff, scroll_to, scrolled, sea,
+}
 import ./rules/wrecks { wrecks }
 
 with test_tabs
@@ -62,4 +64,18 @@ test "however Puff, Undo and Start over are pressed, in any window, nothing move
       expect top > 0.0 and scrolled(tab) == top and middle_of(tab, button) == spot
     }
   }
+}
+
+test "a wreck, Go back and the card's buttons bring the sea into view" {
+  set_time_limit(2m)
+  tab = open_in_window(390, 664)
+  for _ in 0..5 { puff(tab, 370, 600, 1) }
+  button = each("Marigold", "Go back", "Take back the last breath", "Try again")
+  if button == "Go back" { _ = ask(tab) }
+  scroll_to(tab, 200.0)
+  expect not is_in_window(tab, sea(), 390, 664)
+  tab.click(button)
+
+  // A page scrolls by whole pixels.
+  expect tab.bounding_box(sea()).y > -1.0 and tab.is_focused(sea())
 }
