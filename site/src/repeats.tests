@@ -1,7 +1,8 @@
 // After a button is pressed, each repeat works that same button or does nothing.
+import random
 import test_tabs { BrowserTab, css, wait }
 import ./helpers {
-  ask, click_sea, holds, middle_of, open_in_window, press_at, puff, scroll_to, settle,
+  Spot, ask, click_sea, holds, middle_of, open_in_window, press_at, puff, scroll_to, sea, settle,
 }
 
 with test_tabs
@@ -77,4 +78,106 @@ test "a click on the sea puffs straight after a click on Undo" {
   click_sea(tab, 370, 600)
   settle(tab)
   expect tab.is_visible("4 breaths left") and holds(tab) == ["3", "0"]
+}
+
+// Each button but Puff, and the breaths that are left once it has done all that it can.
+const buttons: List<(Text, Int)> = [
+  ("Undo", 5),
+  ("Start over", 5),
+  ("Hint", 3),
+  ("Show me", 3),
+  ("Go back", 1),
+  ("Sound", 3),
+  ("How to play", 3),
+  ("Dive in", 3),
+  ("Puddle Duck", 3),
+  ("Marigold", 5),
+  ("Take back the last breath", 1),
+  ("Try again", 5),
+  ("Dive again", 5),
+  ("Next wreck", 5),
+]
+
+fn play_until_offered(tab: BrowserTab, button: Str) {
+  puffs: List<(Int, Int)> = match button {
+    "Go back" | "Take back the last breath" | "Try again" => List.filled(5, (370, 1))
+    "Dive again" | "Next wreck" => [(370, 7), (480, 5)]
+    else => List.filled(2, (370, 3))
+  }
+
+  for (x, size) in puffs {
+    tab.type("Puff size", "{size}")
+    click_sea(tab, x, 600)
+    wait(600ms)
+  }
+
+  settle(tab)
+  if button is "Show me" | "Go back" { _ = ask(tab) }
+  if button == "Dive in" { tab.press("?") }
+  wait(1100ms)
+}
+
+// What no repeat may change, except that Hint goes on to Show me, which sets the size.
+fn lasting(tab: BrowserTab, button: Str) -> (List<Text>, Text) {
+  size = if button is "Hint" | "Go back" { "" } else { tab.value(css("#size")) }
+  (tab.texts(css("header h2, .outcome h2, .help h2")), size)
+}
+
+test "no button but Puff spends a breath or reaches another control, however it's repeated" {
+  set_time_limit(3m)
+  (way, width, height) =
+    each(("click", 1280, 600), ("tap", 390, 664), ("enter", 667, 375), ("space", 1366, 900))
+  index = each(0..buttons.size)
+  (button, breaths) = buttons[index]
+  var rng = random.new(width + index)
+  tab = open_in_window(width, height)
+  play_until_offered(tab, button)
+  if button != "Dive in" { scroll_to(tab, 2000.0) }
+  tab.hover(button)
+  if way is "enter" | "space" { tab.focus(button) }
+  middle = middle_of(tab, button)
+  var after_first = lasting(tab, button)
+  for count in 1..=5 {
+    near = Spot { x: middle.x + F64(rng.between(-7, 7)), y: middle.y + F64(rng.between(-7, 7)) }
+    if way is "enter" | "space" { tab.press(way) } else { press_at(tab, near, way == "tap") }
+    wait(Duration.from_ms(rng.between(100, 950)))
+    if count == 1 { after_first = lasting(tab, button) }
+    expect lasting(tab, button) == after_first
+  }
+
+  expect tab.count(css(".breaths .spent")) == 5 - breaths
+}
+
+// Puff is 10 pixels above Start over.
+test "a click or a tap is a repeat within 20 pixels and a second, and otherwise works at once" {
+  set_time_limit(2m)
+  tab = open_large()
+  puff(tab, 370, 600, 3)
+  by_finger = each(false, true)
+  (across, up, gap, is_repeat) = each(
+    (0.0, 20.0, 100ms, true),
+    (0.0, 21.0, 100ms, false),
+    (12.0, 16.0, 950ms, true),
+    (15.0, 16.0, 950ms, false),
+    (12.0, 16.0, 1050ms, false),
+  )
+
+  box = tab.bounding_box("Start over")
+  first = Spot { x: box.x.round() + 50.0, y: box.y.round() + 2.0 }
+  press_at(tab, first, by_finger)
+  wait(gap)
+  press_at(tab, Spot { x: first.x + across, y: first.y - up }, by_finger)
+  expect tab.is_visible(if is_repeat { "5 breaths left" } else { "4 breaths left" })
+}
+
+test "a key is a repeat if it's the same one within a second, and otherwise works at once" {
+  set_time_limit(2m)
+  tab = open_large()
+  puff(tab, 370, 600, 3)
+  (first, second, gap) = (each("enter", "space"), each("enter", "space"), each(950ms, 1050ms))
+  tab.press_in("Start over", first)
+  wait(gap)
+  tab.press(second)
+  expect tab.is_visible("5 breaths left") == (first == second and gap < 1s)
+  expect tab.is_focused(sea())
 }
