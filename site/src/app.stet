@@ -9,6 +9,7 @@ import ./help { Help }
 import ./outcome { Outcome }
 import ./panel { AirCount, BoatGauges, Controls }
 import ./reef_list { ReefList }
+import ./repeats { screen_presses }
 import ./sound
 import ./stage { Stage }
 
@@ -42,7 +43,7 @@ action close_help() {
 }
 
 view Page() {
-  <main class="dark" on.keydown={press_key(event)}>
+  <main class="dark" on.mount={screen_presses()} on.keydown={press_key(event)}>
     <Heading/>
     <div class="stage"><Stage/><FirstHint/><Outcome/><ReefList/></div>
     <Controls/>

@@ -96,7 +96,8 @@ pub fn go_to_sea() {
   focus_sea()
 }
 
-pub fn undo() {
+// `keeps_keys` leaves them with the Undo button for as long as it has a step left.
+pub fn undo(keeps_keys: Bool = false) {
   // Undo never gives or takes a pearl.
   claim never uses Storage.set
 
@@ -105,8 +106,9 @@ pub fn undo() {
   if @history.undo(edit @dive) { clear_hint() }
   if stays_helped { @dive.accept_help() }
 
-  // A lost dive comes back with its card, which takes the focus.
-  if @phase != :out_of_breath { focus_sea() }
+  // A lost dive comes back with its card, which takes the focus. A won dive's card comes later.
+  if @phase == :out_of_breath { return }
+  if not (keeps_keys and @can_undo and @phase != :raised) { focus_sea() }
 }
 
 pub fn restart() {

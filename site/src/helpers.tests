@@ -44,13 +44,14 @@ pub fn middle_of(tab: BrowserTab, target: Str) -> Spot {
 
 // Clicks or taps whatever is there now.
 pub fn press_at(tab: BrowserTab, spot: Spot, by_finger: Bool) {
-  page = tab.bounding_box(css("main"))
-  (x, y) = (spot.x - page.x, spot.y - page.y)
+  front = css(if tab.is_visible(css("dialog")) { "dialog" } else { "main" })
+  box = tab.bounding_box(front)
+  (x, y) = (spot.x - box.x, spot.y - box.y)
   if by_finger {
-    tab.finger_down(css("main"), x, y)
+    tab.finger_down(front, x, y)
     tab.finger_up()
   } else {
-    tab.point_at(css("main"), x, y)
+    tab.point_at(front, x, y)
     tab.pointer_down()
     tab.pointer_up()
   }

@@ -32,11 +32,16 @@ pub view Controls() {
         on.input={game.choose_size(value)}
       />
     </div>
-    <button class="primary" disabled={not game.dive.can_puff()} on.click={press_puff(event)}>
+    <button
+      id="puff"
+      class="primary"
+      disabled={not game.dive.can_puff()}
+      on.click={press_puff(event)}
+    >
       "Puff {game.size.with_noun("unit", "units")}"
     </button>
     <div class="second-thoughts">
-      <button disabled={not game.can_undo} on.click={game.undo()}>
+      <button disabled={not game.can_undo} on.click={game.undo(keeps_keys: event.click_count == 0)}>
         <Icon name={icons.undo_2}/>"Undo"
       </button>
       <button disabled={not game.can_restart} on.click={game.restart()}>

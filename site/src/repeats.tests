@@ -2,7 +2,8 @@
 import random
 import test_tabs { BrowserTab, css, wait }
 import ./helpers {
-  Spot, ask, click_sea, holds, middle_of, open_in_window, press_at, puff, scroll_to, sea, settle,
+  Spot, ask, click_sea, holds, middle_of, on_screen, open_in_window, press_at, puff, scroll_to, sea,
+  settle,
 }
 
 with test_tabs
@@ -14,15 +15,16 @@ fn tab_to_undo(tab: BrowserTab) {
   expect tab.is_focused("Undo")
 }
 
-test "a second click on Show me doesn't change the size, though the page has scrolled" {
+test "a second press of Show me doesn't change the size, though the page has scrolled" {
   set_time_limit(2m)
   tab = open_in_window(1280, 600)
   scroll_to(tab, 2000.0)
   _ = ask(tab)
   button = middle_of(tab, "Show me")
-  press_at(tab, button, false)
+  by_finger = each(false, true)
+  press_at(tab, button, by_finger)
   wait(each(200ms, 700ms))
-  press_at(tab, button, false)
+  press_at(tab, button, by_finger)
   expect tab.value("Puff size") == "2" and tab.is_visible("5 breaths left")
 }
 
@@ -180,4 +182,92 @@ test "a key is a repeat if it's the same one within a second, and otherwise work
   tab.press(second)
   expect tab.is_visible("5 breaths left") == (first == second and gap < 1s)
   expect tab.is_focused(sea())
+}
+
+test "a key that's held on a button can be repeated until a second after it's let go" {
+  tab = open_large()
+  puff(tab, 370, 600, 3)
+  key = each("enter", "space")
+  tab.focus("Start over")
+  tab.key_down(key)
+  for _ in 0..4 {
+    wait(400ms)
+    tab.key_repeat(key)
+  }
+
+  tab.key_up(key)
+  wait(900ms)
+  tab.press(key)
+  expect tab.is_visible("5 breaths left")
+}
+
+test "a key that's repeated after Puff goes on puffing, and stops short of the card" {
+  set_time_limit(2m)
+  tab = open_large()
+  tab.type("Puff size", "1")
+  tab.focus("Puff 1 unit")
+  for _ in 0..12 {
+    tab.press("enter")
+    wait(700ms)
+  }
+
+  expect tab.is_visible("Out of breath")
+  wait(400ms)
+  tab.press("enter")
+  expect tab.is_visible("5 breaths left")
+}
+
+test "where a card has just been, a tap leaves the aim, and a drag moves it" {
+  set_time_limit(2m)
+  tab = open_large()
+  for _ in 0..5 { puff(tab, 370, 600, 1) }
+  wait(1s)
+  (button, top_left) = (middle_of(tab, "Try again"), tab.bounding_box(sea()))
+  press_at(tab, button, true)
+  wait(700ms)
+  tab.finger_down(sea(), button.x - top_left.x, button.y - top_left.y)
+  is_drag = each(false, true)
+  if is_drag {
+    tab.finger_move(sea(), on_screen(tab, 480), on_screen(tab, 500))
+  }
+
+  tab.finger_up()
+  tab.tap("Puff 1 unit")
+  settle(tab)
+  expect holds(tab) == if is_drag { ["0", "1"] } else { ["1", "0"] }
+}
+
+test "Undo keeps the keys only if it's pressed by them, and only while it has a step left" {
+  set_time_limit(2m)
+  tab = open_large()
+  for _ in 0..2 { puff(tab, 370, 600, 3) }
+  tab_to_undo(tab)
+  way = each("enter", "space", "u", "click", "tap")
+  for has_step_left in [true, false] {
+    match way {
+      "click" | "tap" => press_at(tab, middle_of(tab, "Undo"), way == "tap")
+      key => tab.press(key)
+    }
+
+    expect tab.is_focused(if has_step_left and way is "enter" | "space" { "Undo" } else { sea() })
+  }
+
+  // The button is disabled now.
+  if way == "click" { press_at(tab, middle_of(tab, "Undo"), false) }
+  expect tab.is_focused(sea())
+}
+
+test "a card that Undo brings back takes the keys, and a repeat doesn't press it" {
+  set_time_limit(2m)
+  tab = open_large()
+  (leave, offered) = each(("Try again", "Try again"), ("Dive again", "Next wreck"))
+  play_until_offered(tab, leave)
+  tab.click(leave)
+  tab.focus("Undo")
+  for _ in 0..4 {
+    tab.press("enter")
+    wait(400ms)
+  }
+
+  expect tab.is_focused(offered) and tab.texts(css("header h2")) == ["Puddle Duck"]
 }
