@@ -1,0 +1,52 @@
+// What a pufferfish's ledge shows as next, while its fish has yet to turn.
+import test_tabs { BrowserTab, css, wait }
+import ./helpers { click_sea, open_game, puff, settle }
+
+with test_tabs
+
+fn ledges(tab: BrowserTab) -> List<Text> { tab.texts(css(".reef li", showing: "pufferfish")) }
+
+fn a_second_after(tab: BrowserTab, x: Int, y: Int, size: Int) {
+  tab.type("Puff size", "{size}")
+  click_sea(tab, x, y)
+  wait(1s)
+  expect tab.is_visible("The air is on its way…")
+}
+
+fn shows_next(tab: BrowserTab) -> Bool { tab.has_text(css(".reef"), "Next") }
+
+test "Old Grumble's ledge shows what an early puff will meet, until the water is still" {
+  tab = open_game()
+  tab.click("Old Grumble")
+  a_second_after(tab, 520, 600, 10)
+  expect ledges(tab) == [
+    "A pufferfish's ledge with 3 of 12, which spills right for now. Next: room for 4, spilling left",
+  ]
+
+  settle(tab)
+  expect ledges(tab) == ["A pufferfish's ledge with 3 of 4, which spills left for now"]
+}
+
+test "the Twin Sisters each show their own" {
+  tab = open_game()
+  tab.click("Twin Sisters")
+  a_second_after(tab, 330, 630, 10)
+  expect ledges(tab) == [
+    "A pufferfish's ledge with 7 of 14, which spills left for now. Next: room for 4, spilling right",
+    "A pufferfish's ledge with 2 of 4, which spills left for now. Next: room for 14, spilling right",
+  ]
+}
+
+test "nothing is next once the fish have turned, or with no breath left" {
+  set_time_limit(2m)
+  tab = open_game()
+  tab.click("Twin Sisters")
+  a_second_after(tab, 390, 540, 2)
+  expect not shows_next(tab)
+  settle(tab)
+  for _ in 0..2 { puff(tab, 330, 630, 1) }
+  for has_breath_left in [true, false] {
+    a_second_after(tab, 100, 630, 1)
+    expect shows_next(tab) == has_breath_left
+  }
+}
