@@ -1,6 +1,8 @@
 // What a pufferfish's ledge shows as next, while its fish has yet to turn.
+import random
 import test_tabs { BrowserTab, css, wait }
 import ./helpers { click_sea, open_game, puff, settle }
+import ./rules/wrecks { wrecks }
 
 with test_tabs
 
@@ -48,5 +50,33 @@ test "nothing is next once the fish have turned, or with no breath left" {
   for has_breath_left in [true, false] {
     a_second_after(tab, 100, 630, 1)
     expect shows_next(tab) == has_breath_left
+  }
+}
+
+// The room and the side of spill in a ledge's words, which are the next ones if it has those.
+fn room_and_side(words: Str) -> (Text, Text) {
+  last = words.cut_text("Next").1 else words.cut_text(" of ").1 else panic("it has a tally")
+  room = last.words().list().first_where(word => word.ends_with(",")) else panic("it has a room")
+  (room, if last.contains("left") { "left" } else { "right" })
+}
+
+test "at any moment of any dive, the next puff meets what the ledges showed" {
+  set_time_limit(3m)
+  guarded = wrecks.filter(wreck => wreck.reef.any(pocket => pocket.kind is :guarded(_, _)))
+  wreck = guarded[each(0..guarded.size)]
+  var rng = random.new(wreck.mast_x)
+  tab = open_game()
+  tab.click(wreck.name)
+  for _ in 0..20 {
+    if tab.is_disabled(css("#puff")) {
+      tab.press(if rng.below(2) == 0 { "u" } else { "r" })
+    }
+
+    (shown, spent) = (ledges(tab).map(room_and_side), tab.count(css(".spent")))
+    tab.type("Puff size", "{rng.between(1, 5)}")
+    click_sea(tab, wreck.dolphin.x + rng.between(-130, 130), rng.between(520, 640))
+    met = ledges(tab).map(words => room_and_side(words.cut_text("Next").0))
+    expect tab.count(css(".spent")) == spent + 1 and met == shown
+    wait(Duration.from_ms(rng.between(600, 3000)))
   }
 }

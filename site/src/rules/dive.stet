@@ -233,6 +233,16 @@ pub fn Dive.press(edit self, puff: Puff, since_last_puff: Duration) -> Dive? {
       and @sea.bubbles == puff.bubbles(@wreck.dolphin, @sea.pockets)
   }
 
+  // Each pocket has the room that was shown for this puff. So has its side of spill, except where
+  // level lips take turns.
+  claim if result is not none {
+    every i, met in @sea.pockets {
+      shown = (old @sea.pockets)[i]
+      met.capacity() == shown.capacity()
+        and (met.outlet() == shown.outlet() or met.arch.left.y == met.arch.right.y)
+    }
+  }
+
   // For someone who waits for the air, a press is a puff and no more.
   claim if old @sea.is_still() {
     if result is some(before) { identical(before, old self) } else { identical(self, old self) }
