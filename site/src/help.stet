@@ -22,7 +22,10 @@ pub view Help(on.close) {
       </li>
       <li><b>"Shells "</b>"tip their whole load as soon as they're full."</li>
       <li>
-        <b>"Pufferfish "</b>"close a lip while they're swollen, and change after every breath."
+        <b>"Pufferfish "</b>
+        "close a lip while they're swollen, and change after every breath. Until one has changed, "
+        "a gold tag marked “next” gives the room that your next puff will meet at its ledge, and "
+        "points the way that it will spill."
       </li>
       <li>
         <b>"The boat "</b>

@@ -6,7 +6,14 @@ import ./rules/wreck { hold_count }
 
 pub view ReefList() {
   <ul class="reef sr-only" aria-label="The reef">
-    for i, pocket in game.dive.sea.pockets[hold_count..] key i { <li>{describe(pocket)}</li> }
+    for i, pocket in game.dive.sea.pockets[hold_count..] key i {
+      <li>
+        {describe(pocket)}
+        if game.dive.next_pocket(hold_count + i) is some(next) {
+          ". Next: room for {next.capacity()}, spilling {next.outlet().name}"
+        }
+      </li>
+    }
   </ul>
 }
 

@@ -1,7 +1,10 @@
 // What a pufferfish's ledge shows as next, while its fish has yet to turn.
 import random
 import test_tabs { BrowserTab, css, wait }
-import ./helpers { click_sea, open_game, puff, settle }
+import ./helpers { click_sea, color, open_game, open_in_window, puff, settle }
+import ./paint/markers { next_label }
+import ./rules/dive { Dive }
+import ./rules/helpers as dives { puff_at }
 import ./rules/wrecks { wrecks }
 
 with test_tabs
@@ -50,6 +53,36 @@ test "nothing is next once the fish have turned, or with no breath left" {
   for has_breath_left in [true, false] {
     a_second_after(tab, 100, 630, 1)
     expect shows_next(tab) == has_breath_left
+  }
+}
+
+// This looks for gold letters above the tally at Old Grumble, to the right of an orange coral.
+fn has_next_tag(tab: BrowserTab, y: Int) -> Bool {
+  for x in 425..465 {
+    seen = color(tab, x, y)
+    if seen.r > 150 and seen.r > seen.b + 60 { return true }
+  }
+
+  false
+}
+
+test "the picture has a tag for what's next, which is larger on a phone" {
+  set_time_limit(2m)
+  (width, height, y) = each((1366, 900, 350), (360, 740, 323))
+  tab = open_in_window(width, height)
+  tab.click("Old Grumble")
+  a_second_after(tab, 520, 600, 10)
+  expect has_next_tag(tab, y)
+  settle(tab)
+  wait(300ms)
+  expect not has_next_tag(tab, y)
+}
+
+test "the tag gives the room, and points the way of the spill" {
+  var dive = Dive(wrecks[5])
+  for label in ["← next room 4", "next room 12 →"] {
+    expect dive.press(puff_at(520, 600, 1), 1s) is not none
+    expect dive.next_pocket(hold_count).map(next_label) == label
   }
 }
 

@@ -25,6 +25,11 @@ pub fn paint_tag(pen: Pen, text: Str, x: Int, y: Int, color: Str, zoom: F64) {
 
 pub fn tally(pocket: Pocket) -> Text { "{pocket.held} of {pocket.capacity()}" }
 
+pub fn next_label(next: Pocket) -> Text {
+  room = "next room {next.capacity()}"
+  if next.outlet() == :left { "← {room}" } else { "{room} →" }
+}
+
 // Shows how full a pocket is, how far it can fill and where it will overflow.
 pub fn paint_pocket_markers(pen: Pen, pocket: Pocket, zoom: F64) {
   paint_outlet(pen, pocket, pocket.outlet(), 0.8)
@@ -38,6 +43,15 @@ pub fn paint_pocket_markers(pen: Pen, pocket: Pocket, zoom: F64) {
   crown = pocket.arch.crown
   color = if pocket.held == capacity { "#7fe0b0" } else { "#eaf9ff" }
   paint_tag(pen, tally(pocket), crown.x, crown.y - 5, color, zoom)
+}
+
+// Shows the room and the side of spill that the next puff will meet, above the pocket's tally. It
+// stands toward the lower lip, which keeps the Twin Sisters' tags apart on a phone.
+pub fn paint_next_tag(pen: Pen, next: Pocket, zoom: F64) {
+  arch = next.arch
+  x = arch.crown.x + if arch.left.y > arch.right.y { -22 } else { 22 }
+  y = arch.crown.y - 5 - (21.0 * zoom).to_int_clamped()
+  paint_tag(pen, next_label(next), x, y, "#ffd166", zoom)
 }
 
 pub fn paint_hold_markers(pen: Pen, hold: Pocket, load: Int, need: Int, zoom: F64) {

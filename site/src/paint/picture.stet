@@ -12,7 +12,7 @@ import ./current { paint_current }
 import ./distance { paint_distance, paint_perch, paint_support }
 import ./dolphin { paint_swimmer }
 import ./mark { paint_mark }
-import ./markers { paint_hold_markers, paint_pocket_markers }
+import ./markers { paint_hold_markers, paint_next_tag, paint_pocket_markers }
 import ./plants { paint_kelp, paint_ledge_life, paint_seabed_life }
 import ./poses { PocketPose, Poses }
 import ./pufferfish { paint_pufferfish }
@@ -50,6 +50,11 @@ pub fn paint_picture(pen: Pen, scene: Scene) {
   if dive.can_puff() { paint_aim(pen, dive, scene.puff, poses.seconds) }
   paint_bubbles(pen, dive.sea.bubbles)
   paint_ripples(pen, poses.ripples)
+
+  // These show only while air is on its way, so it mustn't cover them.
+  for index in hold_count..dive.sea.pockets.size {
+    if dive.next_pocket(index) is some(next) { paint_next_tag(pen, next, scene.tag_zoom) }
+  }
 }
 
 fn paint_backdrop(pen: Pen, scene: Scene) {

@@ -1,5 +1,6 @@
 // One attempt at a wreck, from the first breath to the last.
 import ./boat { Ends, Verdict, is_past_balancing, judge, needs, would_lift }
+import ./pocket { Pocket }
 import ./puff { Puff }
 import ./sea { Event, Sea, is_later_state }
 import ./wreck { Effort, Wreck }
@@ -175,6 +176,19 @@ pub fn Dive.can_puff(self) -> Bool {
   @breaths_left() > 0 and @phase() != :raised
 }
 
+// A pocket as the next puff will meet it, if its pufferfish has yet to turn. Its air isn't
+// foretold, so it's given empty.
+pub fn Dive.next_pocket(self, index: Int) -> Pocket? {
+  require 0 <= index < @sea.pockets.size
+  claim (result is not none)
+    == (@can_puff() and not @have_fish_turned and @sea.pockets[index].kind is :guarded(_, _))
+
+  if @have_fish_turned or not @can_puff() { return none }
+  pocket = @sea.pockets[index]
+  :guarded(side, is_puffed) = pocket.kind else return none
+  Pocket(pocket.arch, kind: :guarded(side, not is_puffed))
+}
+
 fn Dive.heeds_press(self, since_last_puff: Duration) -> Bool {
   claim result
     == (@puffs.size < 5
@@ -233,11 +247,11 @@ pub fn Dive.press(edit self, puff: Puff, since_last_puff: Duration) -> Dive? {
       and @sea.bubbles == puff.bubbles(@wreck.dolphin, @sea.pockets)
   }
 
-  // Each pocket has the room that was shown for this puff. So has its side of spill, except where
-  // level lips take turns.
+  // Each pocket has the room that it showed as next, or else the room that it had. So has its side
+  // of spill, except where level lips take turns.
   claim if result is not none {
     every i, met in @sea.pockets {
-      shown = (old @sea.pockets)[i]
+      shown = (old self).next_pocket(i) else (old @sea.pockets)[i]
       met.capacity() == shown.capacity()
         and (met.outlet() == shown.outlet() or met.arch.left.y == met.arch.right.y)
     }

@@ -29,6 +29,13 @@ test "each hold has room for more than its load" {
   expect 0 < dive.wreck.load.bow < dive.room().bow and 0 < dive.wreck.load.stern < dive.room().stern
 }
 
+// Level lips take turns, so the side that's shown as next would depend on air that's on its way.
+test "no pufferfish's ledge has level lips" {
+  for pocket in wrecks[each(0..wrecks.size)].reef {
+    expect pocket.kind is not :guarded(_, _) or pocket.arch.left.y != pocket.arch.right.y
+  }
+}
+
 test "no rock is in the way of a rising boat" {
   wreck = wrecks[each(0..wrecks.size)]
   for pocket in wreck.reef { expect pocket.arch.top_at(pocket.arch.crown.x) > rail_y + 10 }
