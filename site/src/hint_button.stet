@@ -1,20 +1,21 @@
 // The Hint button, and what the dolphin has to say.
 import ./game
 import ./rules/hint { Hint }
+import ./thumbs { ThumbButton }
 
 // A mouse doesn't give this the focus, or the Space that was meant to puff would press it again.
 pub view HintButton() {
-  <button
+  <ThumbButton
     disabled={not game.can_hint}
     on.mousedown.prevent={}
-    on.click={if event.click_count <= 1 { game.press_hint() }}
+    on.press={if value.click_count <= 1 { game.press_hint() }}
   >
     match game.hint {
       none => "Hint"
       some(:raise_in(_, _)) => "Show me"
       some(:take_back(_)) => "Go back"
     }
-  </button>
+  </ThumbButton>
 }
 
 pub view HintWords() {

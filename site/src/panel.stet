@@ -6,9 +6,10 @@ import ./rules/boat { Ends }
 import ./rules/dive { Dive, breaths_in_a_dive }
 import ./rules/puff { largest_puff }
 import ./stage { is_new_press }
+import ./thumbs { ThumbButton, watch_thumbs }
 
 pub view Controls() {
-  <section class="controls" aria-label="The dolphin">
+  <section class="controls" aria-label="The dolphin" on.mount={watch_thumbs()}>
     <div class="breaths">
       <h3>{game.dive.breaths_left().with_noun("breath", "breaths")} " left"</h3>
       <ol>
@@ -32,21 +33,21 @@ pub view Controls() {
         on.input={game.choose_size(value)}
       />
     </div>
-    <button
+    <ThumbButton
       id="puff"
       class="primary"
       disabled={not game.dive.can_puff()}
-      on.click={press_puff(event)}
+      on.press={press_puff(value)}
     >
       "Puff {game.size.with_noun("unit", "units")}"
-    </button>
+    </ThumbButton>
     <div class="second-thoughts">
-      <button disabled={not game.can_undo} on.click={game.undo(keeps_keys: event.click_count == 0)}>
+      <ThumbButton disabled={not game.can_undo} on.press={game.undo(keeps_keys: is_by_key(value))}>
         <Icon name={icons.undo_2}/>"Undo"
-      </button>
-      <button disabled={not game.can_restart} on.click={game.restart()}>
+      </ThumbButton>
+      <ThumbButton disabled={not game.can_restart} on.press={game.restart()}>
         <Icon name={icons.rotate_ccw}/>"Start over"
-      </button>
+      </ThumbButton>
       <HintButton/>
     </div>
     <HintWords/>
@@ -58,6 +59,8 @@ fn press_puff(event: PointerEvent) {
   if is_new_press(event, game.phase) { game.blow(event.time_stamp) }
   game.focus_sea()
 }
+
+fn is_by_key(press: PointerEvent) -> Bool { press.click_count == 0 and not press.touch }
 
 pub view BoatGauges() {
   live air = game.dive.air()

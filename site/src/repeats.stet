@@ -84,6 +84,12 @@ fn hear_click(event: Event) {
   end_repeats_later()
 }
 
+// This is for a finger that works a button with no click.
+pub fn note_tap(lift: PointerEvent) {
+  begin(:pointer(lift.id, lift.client_x, lift.client_y))
+  if browser.event_of(lift.handle) is some(event) { hear_click(event) }
+}
+
 // A press on a disabled button would take the keys from the sea.
 fn screen(event: Event) {
   button = @worked else return

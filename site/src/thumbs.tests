@@ -1,6 +1,8 @@
 // One thumb holds the aim, and the other taps a button.
-import test_tabs { BrowserTab, css, wait }
-import ./helpers { answer, holds, on_screen, open_in_window, puff, sea, settle }
+import test_tabs { BoundingBox, BrowserTab, css, wait }
+import ./helpers {
+  answer, ask, holds, middle_of, on_screen, open_in_window, puff, scroll_to, scrolled, sea, settle,
+}
 
 with test_tabs
 
@@ -42,4 +44,47 @@ test "each of the dolphin's buttons works once, whichever thumb lands first and 
   settle(tab)
   expect tab.count(css(".spent")) == spent and answer(tab) == words
   expect holds(tab)[1] == if spent == 3 { "3" } else { "0" }
+}
+
+test "a thumb that slides off Puff or is interrupted blows nothing, and a double tap blows one" {
+  set_time_limit(2m)
+  tab = open_in_window(844, 390)
+  hold_aim(tab, 370, 600)
+  put_thumb_on(tab, "Puff 6 units")
+  way = each("slides off", "is interrupted", "taps twice")
+  match way {
+    "slides off" => {
+      tab.finger_move("Puff 6 units", 30.0, -80.0, finger: 2)
+      tab.finger_up(finger: 2)
+    }
+    "is interrupted" => tab.cancel_touch()
+    else => {
+      tab.finger_up(finger: 2)
+      wait(300ms)
+      put_thumb_on(tab, "Puff 6 units")
+      tab.finger_up(finger: 2)
+    }
+  }
+
+  expect tab.is_visible(if way == "taps twice" { "4 breaths left" } else { "5 breaths left" })
+}
+
+test "the other thumb's repeats keep to their button too, though the page has scrolled" {
+  set_time_limit(2m)
+  tab = open_in_window(844, 390)
+  _ = ask(tab)
+  scroll_to(tab, 70.0)
+  (button, aim) = (middle_of(tab, "Show me"), middle_of(tab, sea()))
+
+  // A test's finger on the sea itself would scroll it into view.
+  tab.finger_down(css("main"), aim.x, aim.y + scrolled(tab))
+  for _ in 0..2 {
+    tab.finger_down(css("main"), button.x, button.y + scrolled(tab), finger: 2)
+    tab.finger_up(finger: 2)
+    wait(700ms)
+  }
+
+  expect tab.bounding_box("Puff 2 units")
+    .overlaps(BoundingBox { x: button.x, y: button.y, width: 1.0, height: 1.0 })
+  expect tab.is_visible("5 breaths left")
 }
