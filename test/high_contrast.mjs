@@ -87,11 +87,15 @@ class Tab {
   }
 
   boxes(selector) {
-    return this.run(
-      (all) => [...document.querySelectorAll(all)].map((it) => it.getBoundingClientRect().toJSON()),
-      selector,
-    )
+    return this.run((all) => [...document.querySelectorAll(all)].map((element) => ({
+      ...element.getBoundingClientRect().toJSON(),
+      name: element.outerHTML.slice(0, 60),
+    })), selector)
   }
+
+  click(selector) { return this.run((one) => document.querySelector(one).click(), selector) }
+
+  close() { return this.call("Page.close") }
 
   async puff(x, y, size) {
     await this.run((value) => {
@@ -143,7 +147,69 @@ async function pearls(tab, gray, selector) {
   })
 }
 
-async function check(scheme) {
+function differs(one, other, box) {
+  for (let y = box.y; y < box.bottom; y++) {
+    for (let x = box.x; x < box.right; x++) if (standsOut(one(x, y), other(x, y))) return true
+  }
+
+  return false
+}
+
+// Each of these is a state that's shown by looks, and the attribute that has it.
+const states = [[".pearl.won", "class"], [".afloat", "class"], ["[aria-current=true]", "aria-current"]]
+
+// Takes a picture with that attribute changed, and then puts it back.
+async function pictureWith(tab, selector, attribute, value) {
+  await tab.run((all, name, text) => {
+    const changed = [...document.querySelectorAll(all)].map((it) => [it, it.getAttribute(name)])
+    for (const [it, was] of changed) it.setAttribute(name, text ?? was.replace(/won|afloat|true/, ""))
+    window.putBack = () => changed.forEach(([it, was]) => it.setAttribute(name, was ?? ""))
+  }, selector, attribute, value)
+
+  const gray = await tab.picture()
+  await tab.run(() => window.putBack())
+  return gray
+}
+
+// Gives whatever can't be seen: a button's outline, a shape that has no words, or a state.
+async function unseen(tab, within) {
+  // The ring round the focused button isn't its outline.
+  await tab.run(() => document.activeElement.blur())
+  const gray = await tab.picture()
+  const lost = (await tab.boxes(`${within} button`)).filter((box) => !hasTopEdge(gray, box))
+  const shapes = `${within} :is(div, span, i, li):empty`
+  for (const [selector, attribute, value] of [[shapes, "style", "visibility: hidden"], ...states]) {
+    const boxes = await tab.boxes(`${within} :is(${selector})`)
+    const without = await pictureWith(tab, selector, attribute, value)
+    lost.push(...boxes.filter((box) => box.width * box.height > 0 && !differs(gray, without, box)))
+  }
+
+  return lost.map((box) => box.name)
+}
+
+async function checkEverythingShows(scheme) {
+  const tab = await Tab.open(scheme)
+  await tab.puff(370, 600, 7)
+  await tab.waitFor("Her stern needs")
+  assert.deepEqual(await unseen(tab, "main"), [], `${scheme}, in a dive`)
+  await tab.puff(480, 600, 5)
+  await tab.waitFor("is afloat!")
+  assert.deepEqual(await unseen(tab, "main"), [], `${scheme}, after a win`)
+  await tab.click(".outcome button")
+  for (const left of ["4 breaths", "3 breaths", "2 breaths", "1 breath", "Out of breath"]) {
+    await sleep(600)
+    await tab.puff(370, 600, 1)
+    await tab.waitFor(left)
+  }
+
+  assert.deepEqual(await unseen(tab, "main"), [], `${scheme}, out of breath`)
+  await tab.click("[aria-label='How to play']")
+  await tab.run(() => document.querySelector(".help").scrollBy(0, 2000))
+  assert.deepEqual(await unseen(tab, ".help"), [], `${scheme}, in the help`)
+  await tab.close()
+}
+
+async function checkPearlsAndGauges(scheme) {
   const tab = await Tab.open(scheme)
   await tab.puff(370, 600, 7)
   await tab.waitFor("Her stern needs")
@@ -162,7 +228,7 @@ async function check(scheme) {
     assert(standsOut(gray(mark.x + 1, mark.y + 1), gray(mark.x + 9, mark.y + 1)), `${scheme} mark`)
   }
 
-  await tab.run(() => document.querySelector(".outcome .primary").click())
+  await tab.click(".outcome .primary")
   await tab.waitFor("5 breaths left")
   gray = await tab.picture()
   for (const [button, shape] of [[1, "disc"], [2, "ring"]]) {
@@ -171,10 +237,14 @@ async function check(scheme) {
   }
 
   assert(hasTopEdge(gray, (await tab.boxes("#puff"))[0]), `${scheme} Puff`)
+  await tab.close()
 }
 
 try {
-  for (const scheme of ["light", "dark"]) await check(scheme)
+  for (const scheme of ["light", "dark"]) {
+    await checkEverythingShows(scheme)
+    await checkPearlsAndGauges(scheme)
+  }
 } finally {
   await call("Browser.close")
   await once(chromium, "exit")
