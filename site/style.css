@@ -202,3 +202,14 @@ button.primary { border: 0; background: var(--gold); color: #2b2003; font-weight
 }
 
 @media (max-height: 420px) { h2 { font-size: 1.4rem; } }
+
+/* Forced colors drop shadows, gradients and any fill but the system's own. */
+@media (forced-colors: active) {
+  button, button.primary { border: 1px solid; forced-color-adjust: auto; }
+  .pearl.won, .breaths li:not(.spent), .tank .air { background: CanvasText; }
+  .chart .pearl.won { background: ButtonText; }
+  .chart [aria-current="true"] { border: 2px solid Highlight; font-weight: 700; text-decoration: underline; }
+  .tank { outline: 1px solid; }
+  .tank .load { inset-block: -5px; outline: 1px solid Canvas; background: CanvasText; }
+  .afloat h3::after { content: " ✓"; }
+}

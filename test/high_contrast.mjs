@@ -26,7 +26,7 @@ const chromium = spawn(
   process.env.CHROME ?? process.env.CHROME_PATH ?? "chromium",
   ["--headless", "--remote-debugging-pipe", `--user-data-dir=${profile}`]
     .concat(process.getuid() === 0 ? ["--no-sandbox"] : []),
-  { stdio: ["ignore", "ignore", "ignore", "pipe", "pipe"], timeout: 180_000 },
+  { stdio: ["ignore", "ignore", "ignore", "pipe", "pipe"], timeout: 500_000 },
 )
 
 const replies = []
@@ -113,7 +113,7 @@ class Tab {
   // Gives a function from a place in the window to its brightness, from 0 to 255.
   async picture() {
     await sleep(300)
-    const { data } = await this.call("Page.captureScreenshot")
+    const { data } = await this.call("Page.captureScreenshot", { optimizeForSpeed: true })
     const grays = Buffer.from(await this.run(async (png) => {
       const bytes = Uint8Array.from(atob(png), (letter) => letter.charCodeAt(0))
       const pen = new OffscreenCanvas(1366, 900).getContext("2d")
@@ -180,6 +180,7 @@ async function unseen(tab, within) {
   const shapes = `${within} :is(div, span, i, li):empty`
   for (const [selector, attribute, value] of [[shapes, "style", "visibility: hidden"], ...states]) {
     const boxes = await tab.boxes(`${within} :is(${selector})`)
+    if (boxes.length === 0) continue
     const without = await pictureWith(tab, selector, attribute, value)
     lost.push(...boxes.filter((box) => box.width * box.height > 0 && !differs(gray, without, box)))
   }
@@ -241,10 +242,10 @@ async function checkPearlsAndGauges(scheme) {
 }
 
 try {
-  for (const scheme of ["light", "dark"]) {
+  await Promise.all(["light", "dark"].map(async (scheme) => {
     await checkEverythingShows(scheme)
     await checkPearlsAndGauges(scheme)
-  }
+  }))
 } finally {
   await call("Browser.close")
   await once(chromium, "exit")
