@@ -77,17 +77,24 @@ fn hear_pointer(event: browser.PointerEvent) {
   }
 }
 
-// A screen reader's click may come with no press before it.
-fn hear_click(event: Event) {
-  screen(event)
-  if @worked is none { @worked = event.target_element?.closest("button") }
+// A click with no count is a key's, which has been screened and is on the focused button, or
+// else comes from something like voice control, and is no repeat.
+fn hear_click(event: browser.PointerEvent) {
+  if event.detail > 0 {
+    screen(event)
+    if @worked is none { @worked = event.target_element?.closest("button") }
+  } else {
+    @worked = event.target_element?.closest("button:focus")
+  }
+
   end_repeats_later()
 }
 
 // This is for a finger that works a button with no click.
 pub fn note_tap(lift: PointerEvent) {
-  begin(:pointer(lift.id, lift.client_x, lift.client_y))
-  if browser.event_of(lift.handle) is some(event) { hear_click(event) }
+  @latest = :pointer(lift.id, lift.client_x, lift.client_y)
+  @worked = browser.event_of(lift.handle)?.target_element?.closest("button")
+  end_repeats_later()
 }
 
 // A press on a disabled button would take the keys from the sea.
