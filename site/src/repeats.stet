@@ -84,7 +84,7 @@ fn hear_click(event: browser.PointerEvent) {
     screen(event)
     if @worked is none { @worked = event.target_element?.closest("button") }
   } else {
-    @worked = event.target_element?.closest("button:focus")
+    @worked = document.active_element?.closest("button")
   }
 
   end_repeats_later()
