@@ -1,5 +1,7 @@
 import test_tabs { css, open_tab, role, wait }
-import ./helpers { click_sea, counts, open_game, puff, settle }
+import ./helpers {
+  click_sea, counts, open_game, open_with_logbook, puff, puff_each, settle, start_puff,
+}
 import ./rules/solutions { quick_solutions }
 
 with test_tabs
@@ -50,9 +52,7 @@ test "a dive that runs out of breath wins nothing" {
 }
 
 test "a logbook that was saved earlier keeps its pearls, even after a worse dive" {
-  tab = open_game()
-  tab.store(:local, "logbook", `{"bests":{"Puddle Duck":{"breaths":2,"air":12}}}`)
-  tab.reload()
+  tab = open_with_logbook(`{"bests":{"Puddle Duck":{"breaths":2,"air":12}}}`)
   tab.click("Puddle Duck")
   wait(600ms)
   for (x, size) in [(370, 4), (370, 4), (480, 6)] { puff(tab, x, 580, size) }
@@ -66,10 +66,8 @@ test "two tabs that dive at the same time keep each other's pearls" {
   second.click("Oyster Girl")
   puff(first, 370, 600, 7)
   for (x, size) in [(350, 8), (500, 6)] { puff(second, x, 600, size) }
-  first.type("Puff size", "6")
-  second.type("Puff size", "8")
-  click_sea(first, 480, 600)
-  click_sea(second, 500, 600)
+  start_puff(first, 480, 600, 6)
+  start_puff(second, 500, 600, 8)
   for tab in [first, second] { settle(tab) }
   wait(1s)
   for tab in [first, second] {
@@ -90,7 +88,7 @@ test "the whole fleet can be raised with the mouse" {
   tab = open_game()
   for index, solution in quick_solutions {
     if index > 0 { tab.click("Next wreck") }
-    for (x, y, size) in solution { puff(tab, x, y, size) }
+    puff_each(tab, solution)
     wait(1s)
   }
 

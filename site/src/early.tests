@@ -1,31 +1,13 @@
 // Puffs that are blown while earlier air is still on its way.
 import test_tabs { BrowserTab, css, wait }
-import ./helpers { ask, click_sea, color, counts, holds, on_screen, open_game, point, sea, settle }
+import ./helpers {
+  aim_by_finger, ask, click_sea, color, counts, hold_key, holds, open_game, point, puff_early, sea,
+  settle, start_puff, wait_midway,
+}
 import ./rules/solutions { quick_solutions }
 import ./rules/wrecks { wrecks }
 
 with test_tabs
-
-fn start_puff(tab: BrowserTab, x: Int, y: Int, size: Int) {
-  tab.type("Puff size", "{size}")
-  click_sea(tab, x, y)
-}
-
-fn wait_for_early_turn(tab: BrowserTab) {
-  wait(1s)
-  expect tab.is_visible("The air is on its way…")
-}
-
-fn puff_early(tab: BrowserTab, x: Int, y: Int, size: Int) {
-  wait_for_early_turn(tab)
-  start_puff(tab, x, y, size)
-}
-
-fn aim_by_finger(tab: BrowserTab, x: Int, y: Int, size: Int) {
-  tab.type("Puff size", "{size}")
-  tab.finger_down(sea(), on_screen(tab, x), on_screen(tab, y))
-  tab.finger_up()
-}
 
 // This looks for the yellow dot where a unit would land.
 fn shows_aim(tab: BrowserTab, x: Int, y: Int) -> Bool {
@@ -48,10 +30,12 @@ test "an early click puffs, and can win every pearl" {
 test "a finger can aim and puff early, but Hint waits for still water" {
   tab = open_game()
   tab.click("Marigold")
-  aim_by_finger(tab, 280, 620, 8)
+  tab.type("Puff size", "8")
+  aim_by_finger(tab, 280, 620)
   tab.tap("Puff 8 units")
-  wait_for_early_turn(tab)
-  aim_by_finger(tab, 320, 620, 10)
+  wait_midway(tab)
+  tab.type("Puff size", "10")
+  aim_by_finger(tab, 320, 620)
   expect shows_aim(tab, 293, 620)
   expect tab.is_enabled("Puff 10 units") and tab.is_disabled("Hint")
   tab.tap("Puff 10 units")
@@ -63,12 +47,13 @@ test "after five early puffs a press does nothing, and the card waits for the la
   set_time_limit(2m)
   tab = open_game()
   key = each("space", "enter")
-  aim_by_finger(tab, 370, 600, 1)
+  tab.type("Puff size", "1")
+  aim_by_finger(tab, 370, 600)
   tab.focus(sea())
   for _ in 0..5 {
     expect tab.is_enabled("Puff 1 unit")
     tab.press(key)
-    wait_for_early_turn(tab)
+    wait_midway(tab)
   }
 
   expect tab.is_disabled("Puff 1 unit")
@@ -97,11 +82,12 @@ test "the aim is drawn and the dolphin follows it, for as long as a breath is le
 test "a double click, a double tap or a held key spends one breath, in still water or early" {
   set_time_limit(3m)
   tab = open_game()
-  aim_by_finger(tab, 370, 600, 1)
+  tab.type("Puff size", "1")
+  aim_by_finger(tab, 370, 600)
   is_early = each(false, true)
   if is_early {
     tab.tap("Puff 1 unit")
-    wait_for_early_turn(tab)
+    wait_midway(tab)
   }
 
   match each("sea", "button", "tap", "space", "enter on Puff") {
@@ -114,24 +100,13 @@ test "a double click, a double tap or a held key spends one breath, in still wat
       tab.tap("Puff 1 unit")
       wait(300ms)
     }
-    "space" => hold(tab, sea(), "space")
-    else => hold(tab, "Puff 1 unit", "enter")
+    "space" => hold_key(tab, sea(), "space", 8, 250ms)
+    else => hold_key(tab, "Puff 1 unit", "enter", 8, 250ms)
   }
 
   settle(tab)
   expect holds(tab) == [if is_early { "2" } else { "1" }, "0"] and tab.is_focused(sea())
   expect tab.is_visible(if is_early { "3 breaths left" } else { "4 breaths left" })
-}
-
-fn hold(tab: BrowserTab, target: Str, key: Str) {
-  tab.focus(target)
-  tab.key_down(key)
-  for _ in 0..8 {
-    wait(250ms)
-    tab.key_repeat(key)
-  }
-
-  tab.key_up(key)
 }
 
 test "the half second runs from the press that puffed, whichever control is pressed next" {

@@ -1,6 +1,9 @@
 import random
 import test_tabs { BrowserTab, css, wait }
-import ./helpers { answer, click_sea, counts, holds, is_helped, open_game, puff, sea, settle }
+import ./helpers {
+  answer, click_sea, counts, holds, is_helped, open_game, puff, puff_button, sea, settle,
+  start_puff,
+}
 
 with test_tabs
 
@@ -22,8 +25,7 @@ test "starting over is one step, and the dive that comes back can be undone in t
 
 test "Undo brings back air that was still rising, but not after another wreck" {
   tab = open_game()
-  tab.type("Puff size", "7")
-  click_sea(tab, 370, 600)
+  start_puff(tab, 370, 600, 7)
   wait(1s)
   tab.click("Start over")
   wait(5s)
@@ -77,8 +79,7 @@ test "Undo takes back Dive again, and the pearls stay won all the way back" {
 test "a winning puff that's brought back earns its pearls only when it lands" {
   tab = open_game()
   puff(tab, 370, 600, 7)
-  tab.type("Puff size", "5")
-  click_sea(tab, 480, 600)
+  start_puff(tab, 480, 600, 5)
   tab.click("Start over")
   wait(5s)
   tab.click("Undo")
@@ -108,8 +109,7 @@ test "in any game, Undo goes back through just the dives that were had at this w
   tab = open_game()
   for turn in 1..=60 {
     (before, pearls) = (shown(tab), tab.stored(:local, "logbook"))
-    (can_puff, is_fresh) =
-      (tab.is_enabled(css(".controls .primary")), tab.is_visible("5 breaths left"))
+    (can_puff, is_fresh) = (tab.is_enabled(puff_button(tab)), tab.is_visible("5 breaths left"))
     expect tab.is_disabled("Undo") == earlier.is_empty()
       and tab.is_disabled("Start over") == (is_fresh and not helped.has(attempt))
     expect is_helped(tab) == helped.has(attempt)

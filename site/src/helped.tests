@@ -1,6 +1,9 @@
 // Show me, and its price.
 import test_tabs { BrowserTab, css, wait }
-import ./helpers { ask, counts, hint_words, holds, is_helped, open_game, point, puff, settle }
+import ./helpers {
+  ask, counts, hint_words, holds, is_helped, open_game, open_with_logbook, point, puff, puff_button,
+  puff_each, settle, winning_puffs,
+}
 
 with test_tabs
 
@@ -23,7 +26,7 @@ test "the whole fleet can be raised by following the hints, for one pearl each" 
       noun = if breaths == 1 { "breath" } else { "breaths" }
       expect ask(tab) == "She can be raised in {breaths} more {noun}."
       tab.click("Show me")
-      tab.click(css(".controls .primary"))
+      tab.click(puff_button(tab))
       settle(tab)
     }
 
@@ -53,10 +56,7 @@ test "a helped win earns one pearl, and the same puffs earn the rest in an unhel
 
 test "a logbook from before there were hints keeps its pearls through a helped win" {
   set_time_limit(2m)
-  tab = open_game()
-  tab.store(:local, "logbook", `{"bests":{"Puddle Duck":{"breaths":2,"air":13}}}`)
-  tab.reload()
-  tab.set_frame_rate(4)
+  tab = open_with_logbook(`{"bests":{"Puddle Duck":{"breaths":2,"air":13}}}`)
   tab.click("Puddle Duck")
   puff(tab, 370, 600, 7)
   be_shown(tab)
@@ -76,8 +76,7 @@ test "starting over ends the help and is a step, but undoing a breath doesn't en
   puff(tab, 370, 600, 7)
   tab.click("Undo")
   expect is_helped(tab)
-  puff(tab, 370, 600, 7)
-  puff(tab, 480, 600, 5)
+  puff_each(tab, winning_puffs)
   expect pearls_on_card(tab) == ["Raise her"]
 }
 

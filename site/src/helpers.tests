@@ -1,14 +1,17 @@
 // Steps that the page tests share. Places are given in the sea's own units.
-import test_tabs { BrowserTab, TestColor, becomes_true, css, open_blank_tab, open_tab, wait }
+import test_tabs { BrowserTab, TestColor, becomes_true, css, open_blank_tab, wait }
 
 pub fn sea() -> Text { css("canvas") }
 
-pub fn open_game() -> BrowserTab {
-  tab = open_tab("/")
-  tab.set_frame_rate(4)
-  wait(600ms)
-  tab
+// Puff is always found by its label. This is for a test that doesn't know the size.
+pub fn puff_button(tab: BrowserTab) -> Text {
+  size = tab.value("Puff size")
+  if size == "1" { "Puff 1 unit" } else { "Puff {size} units" }
 }
+
+pub fn open_game() -> BrowserTab { open_in_window(1280, 800) }
+
+pub fn open_large() -> BrowserTab { open_in_window(1366, 900) }
 
 // The window has this size from the start, which isn't the same as being resized to it.
 pub fn open_in_window(width: Int, height: Int, pixel_ratio: F64 = 1.0) -> BrowserTab {
@@ -17,6 +20,14 @@ pub fn open_in_window(width: Int, height: Int, pixel_ratio: F64 = 1.0) -> Browse
   tab.visit("/")
   tab.set_frame_rate(4)
   wait(600ms)
+  tab
+}
+
+pub fn open_with_logbook(saved: Str) -> BrowserTab {
+  tab = open_game()
+  tab.store(:local, "logbook", saved)
+  tab.reload()
+  tab.set_frame_rate(4)
   tab
 }
 
@@ -32,6 +43,27 @@ pub fn click_sea(tab: BrowserTab, x: Int, y: Int) {
   point(tab, x, y)
   tab.pointer_down()
   tab.pointer_up()
+}
+
+// The finger stays on the sea.
+pub fn hold_aim(tab: BrowserTab, x: Int, y: Int) {
+  tab.finger_down(sea(), on_screen(tab, x), on_screen(tab, y))
+}
+
+pub fn aim_by_finger(tab: BrowserTab, x: Int, y: Int) {
+  hold_aim(tab, x, y)
+  tab.finger_up()
+}
+
+pub fn hold_key(tab: BrowserTab, target: Str, key: Str, repeats: Int, gap: Duration) {
+  tab.focus(target)
+  tab.key_down(key)
+  for _ in 0..repeats {
+    wait(gap)
+    tab.key_repeat(key)
+  }
+
+  tab.key_up(key)
 }
 
 // A place in the window, in pixels. It stays where it is when the page moves.
@@ -70,10 +102,33 @@ pub fn settle(tab: BrowserTab) {
   expect becomes_true(30s, () => not tab.is_visible("The air is on its way…"))
 }
 
-pub fn puff(tab: BrowserTab, x: Int, y: Int, size: Int) {
+// Lets a second pass, after which the air has to be still on its way.
+pub fn wait_midway(tab: BrowserTab) {
+  wait(1s)
+  expect tab.is_visible("The air is on its way…")
+}
+
+pub fn start_puff(tab: BrowserTab, x: Int, y: Int, size: Int) {
   tab.type("Puff size", "{size}")
   click_sea(tab, x, y)
+}
+
+pub fn puff(tab: BrowserTab, x: Int, y: Int, size: Int) {
+  start_puff(tab, x, y, size)
   settle(tab)
+}
+
+pub fn puff_early(tab: BrowserTab, x: Int, y: Int, size: Int) {
+  wait_midway(tab)
+  start_puff(tab, x, y, size)
+}
+
+// At Puddle Duck, the first of these wins every pearl, and the second runs out of breath.
+pub const winning_puffs: List<(Int, Int, Int)> = [(370, 600, 7), (480, 600, 5)]
+pub const losing_puffs: List<(Int, Int, Int)> = List.filled(5, (370, 600, 1))
+
+pub fn puff_each(tab: BrowserTab, puffs: [(Int, Int, Int)]) {
+  for (x, y, size) in puffs { puff(tab, x, y, size) }
 }
 
 // The air that's rising, trapped and lost.
@@ -107,6 +162,9 @@ pub fn is_in_window(tab: BrowserTab, target: Str, width: Int, height: Int) -> Bo
     and box.x + box.width <= F64(width)
     and box.y + box.height <= F64(height)
 }
+
+// A page scrolls by whole pixels, so a part of one may be cut off.
+pub fn shows_top_of_sea(tab: BrowserTab) -> Bool { tab.bounding_box(sea()).y > -1.0 }
 
 pub fn hint_words(tab: BrowserTab) -> Text { tab.texts(css(".hint-words [role=status]")).join("") }
 

@@ -1,7 +1,7 @@
 import test_tabs { BrowserTab, css, wait }
 import ./helpers {
-  answer, ask, click_sea, counts, hint_words, holds, is_helped, is_in_window, open_in_window,
-  open_game, puff, sea, settle,
+  answer, ask, counts, hint_words, hold_key, holds, is_helped, is_in_window, losing_puffs,
+  open_game, open_in_window, puff, puff_each, sea, settle, shows_top_of_sea, start_puff,
 }
 
 with test_tabs
@@ -12,8 +12,7 @@ test "asking is free, and only works in still water while the boat is down" {
   puff(tab, 370, 600, 7)
   expect ask(tab) == "She can be raised in 1 more breath." and tab.is_enabled("Show me")
   expect counts(tab) == ["0", "8", "0"] and tab.is_visible("4 breaths left")
-  tab.type("Puff size", "5")
-  click_sea(tab, 480, 600)
+  start_puff(tab, 480, 600, 5)
   tab.press("h")
   expect tab.is_disabled("Hint") and hint_words(tab) == ""
   settle(tab)
@@ -40,7 +39,7 @@ test "Go back undoes the fewest breaths that leave a way, as Undo would" {
 test "H works when the dolphin is out of breath" {
   set_time_limit(2m)
   tab = open_game()
-  for _ in 0..5 { puff(tab, 370, 600, 1) }
+  puff_each(tab, losing_puffs)
   expect tab.is_visible("Out of breath")
   tab.press("h")
   expect answer(tab) == "The dolphin can see no way from here. Take back 1 breath."
@@ -97,16 +96,7 @@ test "no double press or held key reaches the second step" {
       tab.tap("Hint")
       wait(300ms)
     }
-    key => {
-      tab.focus("Hint")
-      tab.key_down(key)
-      for _ in 0..4 {
-        wait(400ms)
-        tab.key_repeat(key)
-      }
-
-      tab.key_up(key)
-    }
+    key => hold_key(tab, "Hint", key, 4, 400ms)
   }
 
   expect answer(tab) == "The dolphin can see no way from here. Take back 1 breath."
@@ -138,9 +128,7 @@ test "in a window of 320 by 568, the button, its words and the whole sea are in 
   if uses_keys { tab.press("h") } else { tab.double_click("Show me") }
   expect_hint_in_view(tab, "Show me")
   expect is_helped(tab) and tab.is_visible("4 breaths left")
-
-  // A page scrolls by whole pixels.
-  expect tab.bounding_box(sea()).y > -1.0
+  expect shows_top_of_sea(tab)
 }
 
 test "so are the longest words, under the Out of breath card, and they move nothing" {

@@ -1,7 +1,8 @@
 import test_tabs { BrowserTab, becomes_true, css, wait }
 import ./helpers {
-  click_sea, color, counts, holds, is_in_window, on_screen, open_game, open_in_window, point, puff,
-  sea, settle, shows_boat,
+  click_sea, color, counts, holds, is_in_window, losing_puffs, on_screen, open_game, open_in_window,
+  open_with_logbook, point, puff, puff_button, puff_each, sea, settle, shows_boat, shows_top_of_sea,
+  winning_puffs,
 }
 import ./rules/solutions { quick_solutions }
 
@@ -69,13 +70,12 @@ test "a click on the sea as the boat lifts doesn't press a button that's still u
 // Plays all but the last puff of a dive, and aims that one.
 fn before_last_puff(is_won: Bool) -> BrowserTab {
   tab = open_game()
-  for size in (if is_won { List.filled(1, 7) } else { List.filled(4, 1) }) {
-    puff(tab, 370, 580, size)
-  }
-
-  tab.type("Puff size", "5")
+  puffs = if is_won { winning_puffs } else { losing_puffs }
+  puff_each(tab, puffs[..puffs.size - 1])
+  (x, y, size) = puffs[puffs.size - 1]
+  tab.type("Puff size", "{size}")
   tab.focus(sea())
-  point(tab, 480, 580)
+  point(tab, x, y)
   tab
 }
 
@@ -115,8 +115,7 @@ test "on a phone, the winning card leaves the boat in view, and Next wreck too" 
   set_time_limit(2m)
   (width, height) = each((320, 568), (390, 844), (667, 375))
   tab = open_in_window(width, height)
-  puff(tab, 370, 600, 7)
-  puff(tab, 480, 600, 5)
+  puff_each(tab, winning_puffs)
   expect becomes_true(1s, () => tab.is_visible(css(".outcome")))
   for _ in 0..14 {
     expect_boat_in_view(tab, height)
@@ -128,8 +127,7 @@ test "on a phone, the winning card leaves the boat in view, and Next wreck too" 
 test "the boat keeps to the top of the picture as she rises, rolls over and sets sail" {
   set_time_limit(2m)
   tab = open_game()
-  puff(tab, 370, 600, 7)
-  puff(tab, 480, 600, 5)
+  puff_each(tab, winning_puffs)
   for _ in 0..18 {
     for x in 290..=620 by 20 { expect not shows_boat(tab, x, below_boat) }
     wait(250ms)
@@ -142,17 +140,14 @@ test "the boat keeps to the top of the picture as she rises, rolls over and sets
 test "in any window, however it was scrolled, the card leaves the boat and the controls clear" {
   set_time_limit(3m)
   (index, width) = (each(0, wrecks.size - 1), each(320, 568, 621, 1024))
-  tab = open_game()
   bests = wrecks[..index].map(wreck => `"` + wreck.name + `":{"breaths":5,"air":50}`)
-  tab.store(:local, "logbook", `{"bests":{` + bests.join(",") + `}}`)
-  tab.reload()
-  tab.set_frame_rate(4)
-  for (x, y, size) in quick_solutions[index] { puff(tab, x, y, size) }
+  tab = open_with_logbook(`{"bests":{` + bests.join(",") + `}}`)
+  puff_each(tab, quick_solutions[index])
   (up, down) = (-2000.0, 2000.0)
   for (height, scroll) in [(200, up), (320, up), (320, down), (480, down), (900, up)] {
     tab.click("Undo")
     tab.resize(width, height)
-    tab.click(css(".controls .primary"))
+    tab.click(puff_button(tab))
     tab.scroll_by(css(".breaths"), 0.0, scroll)
     settle(tab)
     wait(1500ms)
@@ -164,10 +159,7 @@ test "in any window, however it was scrolled, the card leaves the boat and the c
 }
 
 fn expect_boat_in_view(tab: BrowserTab, window_height: Int) {
-  top = tab.bounding_box(sea()).y
-  bottom = top + on_screen(tab, below_boat)
+  bottom = tab.bounding_box(sea()).y + on_screen(tab, below_boat)
   expect tab.bounding_box(css(".outcome")).y >= bottom
-
-  // A page scrolls by whole pixels.
-  expect top > -1.0 and bottom <= F64(window_height)
+  expect shows_top_of_sea(tab) and bottom <= F64(window_height)
 }

@@ -1,7 +1,9 @@
 // What a pufferfish's ledge shows as next, while its fish has yet to turn.
 import random
 import test_tabs { BrowserTab, css, wait }
-import ./helpers { click_sea, color, open_game, open_in_window, puff, settle }
+import ./helpers {
+  color, open_game, open_in_window, puff, puff_button, settle, start_puff, wait_midway,
+}
 import ./paint/markers { next_label }
 import ./rules/dive { Dive }
 import ./rules/helpers as dives { puff_at }
@@ -11,19 +13,13 @@ with test_tabs
 
 fn ledges(tab: BrowserTab) -> List<Text> { tab.texts(css(".reef li", showing: "pufferfish")) }
 
-fn a_second_after(tab: BrowserTab, x: Int, y: Int, size: Int) {
-  tab.type("Puff size", "{size}")
-  click_sea(tab, x, y)
-  wait(1s)
-  expect tab.is_visible("The air is on its way…")
-}
-
 fn shows_next(tab: BrowserTab) -> Bool { tab.has_text(css(".reef"), "Next") }
 
 test "Old Grumble's ledge shows what an early puff will meet, until the water is still" {
   tab = open_game()
   tab.click("Old Grumble")
-  a_second_after(tab, 520, 600, 10)
+  start_puff(tab, 520, 600, 10)
+  wait_midway(tab)
   expect ledges(tab) == [
     "A pufferfish's ledge with 3 of 12, which spills right for now. Next: room for 4, spilling left",
   ]
@@ -35,7 +31,8 @@ test "Old Grumble's ledge shows what an early puff will meet, until the water is
 test "the Twin Sisters each show their own" {
   tab = open_game()
   tab.click("Twin Sisters")
-  a_second_after(tab, 330, 630, 10)
+  start_puff(tab, 330, 630, 10)
+  wait_midway(tab)
   expect ledges(tab) == [
     "A pufferfish's ledge with 7 of 14, which spills left for now. Next: room for 4, spilling right",
     "A pufferfish's ledge with 2 of 4, which spills left for now. Next: room for 14, spilling right",
@@ -46,12 +43,14 @@ test "nothing is next once the fish have turned, or with no breath left" {
   set_time_limit(2m)
   tab = open_game()
   tab.click("Twin Sisters")
-  a_second_after(tab, 390, 540, 2)
+  start_puff(tab, 390, 540, 2)
+  wait_midway(tab)
   expect not shows_next(tab)
   settle(tab)
   for _ in 0..2 { puff(tab, 330, 630, 1) }
   for has_breath_left in [true, false] {
-    a_second_after(tab, 100, 630, 1)
+    start_puff(tab, 100, 630, 1)
+    wait_midway(tab)
     expect shows_next(tab) == has_breath_left
   }
 }
@@ -71,7 +70,8 @@ test "the picture has a tag for what's next, which is larger on a phone" {
   (width, height, y) = each((1366, 900, 350), (360, 740, 323))
   tab = open_in_window(width, height)
   tab.click("Old Grumble")
-  a_second_after(tab, 520, 600, 10)
+  start_puff(tab, 520, 600, 10)
+  wait_midway(tab)
   expect has_next_tag(tab, y)
   settle(tab)
   wait(300ms)
@@ -101,13 +101,13 @@ test "at any moment of any dive, the next puff meets what the ledges showed" {
   tab = open_game()
   tab.click(wreck.name)
   for _ in 0..20 {
-    if tab.is_disabled(css("#puff")) {
+    if tab.is_disabled(puff_button(tab)) {
       tab.press(if rng.below(2) == 0 { "u" } else { "r" })
     }
 
     (shown, spent) = (ledges(tab).map(room_and_side), tab.count(css(".spent")))
-    tab.type("Puff size", "{rng.between(1, 5)}")
-    click_sea(tab, wreck.dolphin.x + rng.between(-130, 130), rng.between(520, 640))
+    size = rng.between(1, 5)
+    start_puff(tab, wreck.dolphin.x + rng.between(-130, 130), rng.between(520, 640), size)
     met = ledges(tab).map(words => room_and_side(words.cut_text("Next").0))
     expect tab.count(css(".spent")) == spent + 1 and met == shown
     wait(Duration.from_ms(rng.between(600, 3000)))

@@ -2,13 +2,11 @@
 import random
 import test_tabs { BrowserTab, css, wait }
 import ./helpers {
-  Spot, ask, click_sea, holds, middle_of, on_screen, open_in_window, press_at, puff, scroll_to, sea,
-  settle,
+  Spot, ask, click_sea, hold_key, holds, losing_puffs, middle_of, on_screen, open_in_window,
+  open_large, press_at, puff, puff_each, scroll_to, sea, settle, start_puff, winning_puffs,
 }
 
 with test_tabs
-
-fn open_large() -> BrowserTab { open_in_window(1366, 900) }
 
 fn tab_to_undo(tab: BrowserTab) {
   for _ in 0..3 { tab.press("tab") }
@@ -45,7 +43,7 @@ test "Undo can be pressed again and again by keyboard" {
 test "a second press of Take back the last breath doesn't spend it again" {
   set_time_limit(2m)
   tab = open_large()
-  for _ in 0..5 { puff(tab, 370, 600, 1) }
+  puff_each(tab, losing_puffs)
   wait(1s)
   (button, by_key) = (middle_of(tab, "Take back the last breath"), each(false, true))
   if by_key { tab.focus("Take back the last breath") }
@@ -60,8 +58,7 @@ test "a second press of Take back the last breath doesn't spend it again" {
 test "a second Enter on Next wreck spends nothing, unless another key came between" {
   set_time_limit(2m)
   tab = open_large()
-  puff(tab, 370, 600, 7)
-  puff(tab, 480, 600, 5)
+  puff_each(tab, winning_puffs)
   wait(1s)
   tab.press("enter")
   wait(200ms)
@@ -101,15 +98,14 @@ const buttons: List<(Text, Int)> = [
 ]
 
 fn play_until_offered(tab: BrowserTab, button: Str) {
-  puffs: List<(Int, Int)> = match button {
-    "Go back" | "Take back the last breath" | "Try again" => List.filled(5, (370, 1))
-    "Dive again" | "Next wreck" => [(370, 7), (480, 5)]
-    else => List.filled(2, (370, 3))
+  puffs = match button {
+    "Go back" | "Take back the last breath" | "Try again" => losing_puffs
+    "Dive again" | "Next wreck" => winning_puffs
+    else => List.filled(2, (370, 600, 3))
   }
 
-  for (x, size) in puffs {
-    tab.type("Puff size", "{size}")
-    click_sea(tab, x, 600)
+  for (x, y, size) in puffs {
+    start_puff(tab, x, y, size)
     wait(600ms)
   }
 
@@ -188,14 +184,7 @@ test "a key that's held on a button can be repeated until a second after it's le
   tab = open_large()
   puff(tab, 370, 600, 3)
   key = each("enter", "space")
-  tab.focus("Start over")
-  tab.key_down(key)
-  for _ in 0..4 {
-    wait(400ms)
-    tab.key_repeat(key)
-  }
-
-  tab.key_up(key)
+  hold_key(tab, "Start over", key, 4, 400ms)
   wait(900ms)
   tab.press(key)
   expect tab.is_visible("5 breaths left")
@@ -220,7 +209,7 @@ test "a key that's repeated after Puff goes on puffing, and stops short of the c
 test "where a card has just been, a tap leaves the aim, and a drag moves it" {
   set_time_limit(2m)
   tab = open_large()
-  for _ in 0..5 { puff(tab, 370, 600, 1) }
+  puff_each(tab, losing_puffs)
   wait(1s)
   (button, top_left) = (middle_of(tab, "Try again"), tab.bounding_box(sea()))
   press_at(tab, button, true)

@@ -2,7 +2,8 @@
 import random
 import test_tabs { css, wait }
 import ./helpers {
-  ask, holds, is_in_window, middle_of, open_in_window, press_at, puff, scroll_to, scrolled, sea,
+  ask, holds, is_in_window, losing_puffs, middle_of, open_in_window, press_at, puff, puff_each,
+  scroll_to, scrolled, sea, shows_top_of_sea,
 }
 import ./rules/wrecks { wrecks }
 
@@ -69,13 +70,11 @@ test "however Puff, Undo and Start over are pressed, in any window, nothing move
 test "a wreck, Go back and the card's buttons bring the sea into view" {
   set_time_limit(2m)
   tab = open_in_window(390, 664)
-  for _ in 0..5 { puff(tab, 370, 600, 1) }
+  puff_each(tab, losing_puffs)
   button = each("Marigold", "Go back", "Take back the last breath", "Try again")
   if button == "Go back" { _ = ask(tab) }
   scroll_to(tab, 200.0)
   expect not is_in_window(tab, sea(), 390, 664)
   tab.click(button)
-
-  // A page scrolls by whole pixels.
-  expect tab.bounding_box(sea()).y > -1.0 and tab.is_focused(sea())
+  expect shows_top_of_sea(tab) and tab.is_focused(sea())
 }

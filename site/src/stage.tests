@@ -1,7 +1,7 @@
 import test_tabs { BrowserTab, css, wait }
 import ./helpers {
-  click_sea, color, counts, holds, is_in_window, on_screen, open_game, open_in_window, point, sea,
-  settle, shows_air,
+  aim_by_finger, click_sea, color, counts, hold_aim, holds, is_in_window, open_game, open_in_window,
+  point, sea, settle, shows_air, start_puff,
 }
 
 with test_tabs
@@ -64,8 +64,7 @@ test "the keys can aim as finely as the mouse, and the help says how" {
 
 test "a finger only aims, and the button puffs there" {
   tab = open_game()
-  tab.finger_down(sea(), on_screen(tab, 370), on_screen(tab, 580))
-  tab.finger_up()
+  aim_by_finger(tab, 370, 580)
   expect tab.is_visible("5 breaths left")
   tab.tap("Puff 6 units")
   settle(tab)
@@ -147,7 +146,7 @@ test "the keys go back to the sea after the help, and after the Puff button" {
 
 test "a touch that's interrupted spends nothing" {
   tab = open_game()
-  tab.finger_down(sea(), on_screen(tab, 370), on_screen(tab, 580))
+  hold_aim(tab, 370, 580)
   tab.cancel_touch()
   expect tab.is_visible("5 breaths left")
 }
@@ -237,9 +236,8 @@ test "air moves at the same speed whatever the screen's frame rate" {
   set_time_limit(2m)
   tab = open_game()
   tab.set_frame_rate(each(8, 25, 90))
-  tab.type("Puff size", "1")
   wait(500ms)
-  click_sea(tab, 250, 580)
+  start_puff(tab, 250, 580, 1)
   wait(2300ms)
   expect counts(tab) == ["1", "1", "0"]
   wait(400ms)

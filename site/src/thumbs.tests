@@ -1,14 +1,10 @@
 // One thumb holds the aim, and the other taps a button.
 import test_tabs { BoundingBox, BrowserTab, css, wait }
 import ./helpers {
-  answer, ask, holds, middle_of, on_screen, open_in_window, puff, scroll_to, scrolled, sea, settle,
+  answer, ask, hold_aim, holds, middle_of, open_in_window, puff, scroll_to, scrolled, sea, settle,
 }
 
 with test_tabs
-
-fn hold_aim(tab: BrowserTab, x: Int, y: Int) {
-  tab.finger_down(sea(), on_screen(tab, x), on_screen(tab, y))
-}
 
 fn put_thumb_on(tab: BrowserTab, button: Str) { tab.finger_down(button, 30.0, 18.0, finger: 2) }
 

@@ -1,7 +1,7 @@
 import test_tabs { BrowserTab, wait }
 import ../helpers {
-  answer, ask, click_sea, color, holds, is_helped, on_screen, open_game, open_in_window, point,
-  puff, sea, settle,
+  aim_by_finger, answer, ask, click_sea, color, holds, is_helped, open_game, open_in_window, point,
+  puff, settle,
 }
 
 with test_tabs
@@ -53,11 +53,7 @@ test "on a phone the mark is bigger, and a tap on it aims as shown" {
   set_time_limit(2m)
   tab = open_in_window(320, 568)
   show_straddling_puff(tab)
-  for x in [200, 400] {
-    tab.finger_down(sea(), on_screen(tab, x), on_screen(tab, 510))
-    tab.finger_up()
-  }
-
+  for x in [200, 400] { aim_by_finger(tab, x, 510) }
   expect shows_mark(tab, 405, 510) and tab.is_visible("4 breaths left")
   tab.tap("Puff 9 units")
   settle(tab)

@@ -1,5 +1,5 @@
 import test_tabs { BrowserTab, becomes_true, css, wait }
-import ../helpers { click_sea, color, open_game }
+import ../helpers { color, open_game, start_puff }
 import ../rules/wreck { rail_y }
 import ../rules/wrecks { wrecks }
 
@@ -92,9 +92,8 @@ fn shows_shell(tab: BrowserTab, x: Int, y: Int) -> Bool {
 test "at Domino the lowest shell is seen to tip, and stays over its air" with test_tabs {
   tab = open_game()
   tab.click("Domino")
-  tab.type("Puff size", "1")
   tab.set_frame_rate(20)
-  click_sea(tab, 700, 600)
+  start_puff(tab, 700, 600, 1)
   expect shows_shell(tab, 652, 539) and not shows_shell(tab, 668, 497)
   expect becomes_true(3s, () => tab.texts(css(".reef li"))[0].starts_with("A shell with 0"))
   wait(250ms)
