@@ -1,5 +1,8 @@
 import test_tabs { css, wait }
-import ./helpers { color, counts, holds, is_in_window, open_game, open_in_window, puff, shows_air }
+import ./helpers {
+  color, counts, holds, is_in_window, open_game, open_in_window, open_large, puff, settle,
+  shows_air,
+}
 
 with test_tabs
 
@@ -184,4 +187,18 @@ test "in any window the help shows its beginning and its button, and can be read
   wait(500ms)
   (keys, button) = (tab.bounding_box(css(".help dl")), tab.bounding_box("Dive in"))
   expect 0.0 < keys.y + keys.height <= button.y
+}
+
+// README.md gives this as a newcomer's first dive.
+test "the first wreck can be raised by the keys alone, for all three pearls" {
+  set_time_limit(2m)
+  tab = open_large()
+  for key in ["x"] + List.filled(18, "left") + ["space"] { tab.press(key) }
+  settle(tab)
+  expect holds(tab) == ["7", "0"] and tab.is_visible("Her stern needs 5 more.")
+  for key in ["z", "z"] + List.filled(11, "right") + ["space"] { tab.press(key) }
+  settle(tab)
+  wait(1s)
+  expect holds(tab) == ["7", "5"] and tab.is_visible("You used 2 breaths and 12 units of air.")
+  expect tab.texts(css(".outcome li.won")) == ["Raise her", "in 2 breaths", "with 12 units"]
 }

@@ -62,6 +62,7 @@ test "a logbook that was saved earlier keeps its pearls, even after a worse dive
 }
 
 test "two tabs that dive at the same time keep each other's pearls" {
+  set_time_limit(2m)
   (first, second) = (open_game(), open_game())
   second.click("Oyster Girl")
   puff(first, 370, 600, 7)

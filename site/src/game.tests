@@ -1,8 +1,8 @@
 import random
 import test_tabs { BrowserTab, css, wait }
 import ./helpers {
-  answer, click_sea, counts, holds, is_helped, open_game, puff, puff_button, sea, settle,
-  start_puff,
+  answer, click_sea, counts, holds, is_helped, open_game, open_large, puff, puff_button, sea,
+  settle, start_puff,
 }
 
 with test_tabs
@@ -174,4 +174,18 @@ fn puff_early_and_undo(tab: BrowserTab, x: Int) -> Bool {
 fn breaths_to_take_back(words: Str) -> Int {
   (_, some(rest)) = words.cut_text("Take back ") else return 0
   rest.cut(' ').0.to_int() else panic("a number comes next")
+}
+
+test "Undo brings back whose turn it is between level lips" {
+  tab = open_large()
+  tab.click("Fair Share")
+  puff(tab, 480, 600, 4)
+  for _ in 0..2 {
+    expect holds(tab) == ["1", "0"]
+    expect tab.texts(css(".reef li"))[0] == "A ledge with 8 of 8, which spills right"
+    puff(tab, 480, 600, 1)
+    expect holds(tab) == ["1", "1"]
+    expect tab.texts(css(".reef li"))[0] == "A ledge with 8 of 8, which spills left"
+    tab.click("Undo")
+  }
 }

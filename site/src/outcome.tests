@@ -1,8 +1,8 @@
 import test_tabs { BrowserTab, becomes_true, css, wait }
 import ./helpers {
   click_sea, color, counts, holds, is_in_window, losing_puffs, on_screen, open_game, open_in_window,
-  open_with_logbook, point, puff, puff_button, puff_each, sea, settle, shows_boat, shows_top_of_sea,
-  winning_puffs,
+  open_large, open_with_logbook, point, puff, puff_button, puff_each, sea, settle, shows_boat,
+  shows_top_of_sea, winning_puffs,
 }
 import ./rules/solutions { quick_solutions }
 
@@ -162,4 +162,13 @@ fn expect_boat_in_view(tab: BrowserTab, window_height: Int) {
   bottom = tab.bounding_box(sea()).y + on_screen(tab, below_boat)
   expect tab.bounding_box(css(".outcome")).y >= bottom
   expect shows_top_of_sea(tab) and bottom <= F64(window_height)
+}
+
+test "with reduced motion the boat is under sail at once, where otherwise there's still water" {
+  is_reduced = each(true, false)
+  tab = open_large()
+  tab.set_reduced_motion(is_reduced)
+  puff_each(tab, winning_puffs)
+  wait(500ms)
+  expect (color(tab, 480, 140).r > 240) == is_reduced and shows_boat(tab, 480, 140) == is_reduced
 }

@@ -2,7 +2,8 @@
 import random
 import test_tabs { BrowserTab, css, wait }
 import ./helpers {
-  color, open_game, open_in_window, puff, puff_button, settle, start_puff, wait_midway,
+  color, holds, open_game, open_in_window, open_large, puff, puff_button, settle, start_puff,
+  wait_midway,
 }
 import ./paint/markers { next_label }
 import ./rules/dive { Dive }
@@ -112,4 +113,24 @@ test "at any moment of any dive, the next puff meets what the ledges showed" {
     expect tab.count(css(".spent")) == spent + 1 and met == shown
     wait(Duration.from_ms(rng.between(600, 3000)))
   }
+}
+
+test "starting over takes away what's next, and Undo brings it back" {
+  tab = open_large()
+  tab.click("Grand Duchess")
+  start_puff(tab, 420, 630, 10)
+  wait_midway(tab)
+  midway = ledges(tab)
+  expect midway == [
+    "A pufferfish's ledge with 9 of 12, which spills right for now. Next: room for 4, spilling left",
+  ]
+
+  tab.press("r")
+  expect not shows_next(tab)
+  wait(2s)
+  tab.press("u")
+  expect ledges(tab) == midway
+  settle(tab)
+  expect ledges(tab) == ["A pufferfish's ledge with 4 of 4, which spills left for now"]
+  expect holds(tab) == ["12", "0"]
 }

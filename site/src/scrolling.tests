@@ -78,3 +78,15 @@ test "a wreck, Go back and the card's buttons bring the sea into view" {
   tab.click(button)
   expect shows_top_of_sea(tab) and tab.is_focused(sea())
 }
+
+test "closing the help by Escape brings the sea into view, and gives it the keys" {
+  tab = open_in_window(390, 664)
+  scroll_to(tab, 2000.0)
+  expect not shows_top_of_sea(tab)
+  for key in ["?", "escape"] { tab.press(key) }
+  wait(500ms)
+  box = tab.bounding_box(sea())
+  expect shows_top_of_sea(tab) and box.y + box.height <= 664.0 and tab.is_focused(sea())
+  tab.press("space")
+  expect tab.is_visible("4 breaths left")
+}

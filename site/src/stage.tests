@@ -1,7 +1,7 @@
 import test_tabs { BrowserTab, css, wait }
 import ./helpers {
   aim_by_finger, click_sea, color, counts, hold_aim, holds, is_in_window, open_game, open_in_window,
-  point, sea, settle, shows_air, start_puff,
+  open_large, point, sea, settle, shows_air, start_puff,
 }
 
 with test_tabs
@@ -242,4 +242,25 @@ test "air moves at the same speed whatever the screen's frame rate" {
   expect counts(tab) == ["1", "1", "0"]
   wait(400ms)
   expect counts(tab) == ["0", "1", "1"]
+}
+
+test "the arrow keys stop at the edge of the open water" {
+  set_time_limit(2m)
+  tab = open_large()
+  for key in List.filled(60, "left") + List.filled(34, "right") + ["space"] { tab.press(key) }
+  settle(tab)
+  expect holds(tab) == ["6", "0"] and counts(tab)[2] == "0"
+}
+
+test "the size stops at 1, small turns of the wheel add up, and another wreck keeps the size" {
+  tab = open_large()
+  for _ in 0..7 { tab.press("z") }
+  expect tab.value("Puff size") == "1"
+  for size in ["1", "1", "2"] {
+    tab.scroll_by(sea(), 0.0, -20.0)
+    expect tab.value("Puff size") == size
+  }
+
+  tab.click("Marigold")
+  expect tab.texts(css("header h2")) == ["Marigold"] and tab.value("Puff size") == "2"
 }

@@ -1,7 +1,8 @@
 // One thumb holds the aim, and the other taps a button.
 import test_tabs { BoundingBox, BrowserTab, css, wait }
 import ./helpers {
-  answer, ask, hold_aim, holds, middle_of, open_in_window, puff, scroll_to, scrolled, sea, settle,
+  answer, ask, hold_aim, holds, middle_of, open_in_window, open_large, puff, scroll_to, scrolled,
+  sea, settle,
 }
 
 with test_tabs
@@ -83,4 +84,18 @@ test "the other thumb's repeats keep to their button too, though the page has sc
   expect tab.bounding_box("Puff 2 units")
     .overlaps(BoundingBox { x: button.x, y: button.y, width: 1.0, height: 1.0 })
   expect tab.is_visible("5 breaths left")
+}
+
+test "a wreck's button does nothing while a finger is on the sea, and then works by itself" {
+  tab = open_large()
+  puff(tab, 370, 600, 3)
+  hold_aim(tab, 480, 600)
+  tab.finger_down("Marigold", 15.0, 18.0, finger: 2)
+  for finger in [2, 1] {
+    tab.finger_up(finger: finger)
+    expect tab.texts(css("header h2")) == ["Puddle Duck"] and holds(tab) == ["3", "0"]
+  }
+
+  tab.tap("Marigold")
+  expect tab.texts(css("header h2")) == ["Marigold"]
 }

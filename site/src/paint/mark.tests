@@ -1,7 +1,7 @@
-import test_tabs { BrowserTab, wait }
+import test_tabs { BrowserTab, css, wait }
 import ../helpers {
-  aim_by_finger, answer, ask, click_sea, color, holds, is_helped, open_game, open_in_window, point,
-  puff, settle,
+  aim_by_finger, answer, ask, click_sea, color, holds, is_helped, open_game, open_in_window,
+  open_large, point, puff, settle,
 }
 
 with test_tabs
@@ -79,4 +79,15 @@ test "the mark goes with the words, and Undo doesn't bring it back" {
     tab.click(step)
     expect not shows_mark(tab, 496, 510)
   }
+}
+
+test "a click on the mark aims as shown, and leaves the size as it has been changed" {
+  set_time_limit(2m)
+  tab = open_large()
+  show_straddling_puff(tab)
+  tab.press("z")
+  click_sea(tab, 505, 510)
+  settle(tab)
+  expect tab.texts(css(".breaths .spent")) == ["3", "8"]
+  expect holds(tab) == ["5", "6"] and tab.is_visible("Her bow needs 1 more.")
 }
