@@ -8,6 +8,7 @@ import ./game
 import ./help { Help }
 import ./outcome { Outcome }
 import ./panel { AirCount, BoatGauges, Controls }
+import ./presses { is_new_keystroke }
 import ./reef_list { ReefList }
 import ./repeats { screen_presses }
 import ./sound
@@ -28,10 +29,9 @@ fn obey(order: Order) {
   }
 }
 
-// A held key would go on to the second step of a hint.
-fn press_key(event: KeyEvent) {
+fn obey_shortcut(event: KeyEvent) {
   order = @listener.press(event, commands) else return
-  if not (order == :hint and event.repeat) { obey(order) }
+  if order != :hint or is_new_keystroke(event) { obey(order) }
 }
 
 action close_help() {
@@ -43,7 +43,7 @@ action close_help() {
 }
 
 view Page() {
-  <main class="dark" on.mount={screen_presses()} on.keydown={press_key(event)}>
+  <main class="dark" on.mount={screen_presses()} on.keydown={obey_shortcut(event)}>
     <Heading/>
     <div class="stage"><Stage/><FirstHint/><Outcome/><ReefList/></div>
     <Controls/>

@@ -3,6 +3,8 @@ import browser
 import storage
 import worker
 import extra/undo { History }
+import ./ids
+import ./presses { shortest_thought }
 import ./rules/dive { Dive }
 import ./rules/hint { Hint, find_hint }
 import ./rules/logbook { Logbook }
@@ -14,9 +16,6 @@ import ./rules/wrecks { wrecks }
 import ./sound
 
 const ticks_a_second = 60.0
-
-// Not every browser counts the taps of a double tap, so no hint is ready in time for the second.
-const shortest_thought = 500ms
 
 live saved = storage.slot("logbook", Logbook())
 pub live logbook = @saved.value
@@ -88,11 +87,13 @@ pub fn blow(time_stamp: F64) {
 
 // The button that was pressed may be disabled or gone now, and the keys belong to the sea.
 // The page stays where it is, since the pointer may be about to press again.
-pub fn focus_sea() { document.element("canvas#sea").focus(prevent_scroll: true) }
+pub fn focus_sea() {
+  document.element("canvas#{ids.sea}").focus(prevent_scroll: true)
+}
 
 // The page scrolls to the sea if it has to.
 pub fn go_to_sea() {
-  Window.scroll_into_view("sea")
+  Window.scroll_into_view(ids.sea)
   focus_sea()
 }
 
@@ -131,7 +132,7 @@ pub fn visit(index: Int) {
 // The first press asks where the dive stands, and the next acts on the answer.
 pub fn press_hint() {
   if not @can_hint { return }
-  Window.scroll_into_view("hint-words")
+  Window.scroll_into_view(ids.hint_words)
   match @hint {
     none => think()
     some(:take_back(breaths)) => {

@@ -1,5 +1,7 @@
 // The Hint button, and what the dolphin has to say.
 import ./game
+import ./ids
+import ./presses { click_counts_for_hint }
 import ./rules/hint { Hint }
 import ./thumbs { ThumbButton }
 
@@ -8,7 +10,7 @@ pub view HintButton() {
   <ThumbButton
     disabled={not game.can_hint}
     on.mousedown.prevent={}
-    on.press={if value.click_count <= 1 { game.press_hint() }}
+    on.press={if click_counts_for_hint(value) { game.press_hint() }}
   >
     match game.hint {
       none => "Hint"
@@ -19,7 +21,7 @@ pub view HintButton() {
 }
 
 pub view HintWords() {
-  <div id="hint-words" class="hint-words">
+  <div id={ids.hint_words} class="hint-words">
     <p role="status">
       if game.hint is some(hint) {
         {describe(hint)}

@@ -1,7 +1,9 @@
 // The card that ends a dive.
 import ./chart { Goals }
 import ./game
+import ./ids
 import ./panel { advice }
+import ./presses { ignore_held_space }
 import ./rules/logbook { pearls_per_wreck }
 import ./rules/wrecks { wrecks }
 
@@ -28,11 +30,6 @@ view Later(pause: Duration, children: view()) {
   if @is_due { children() }
 }
 
-// The card takes the focus, and Space may still be down from the last puff.
-fn ignore_held_space(event: KeyEvent) {
-  if event.repeat and event.key == " " { event.prevent_default() }
-}
-
 fn dive_again() {
   game.restart()
   game.go_to_sea()
@@ -48,7 +45,7 @@ view Raised() {
   live next = game.logbook.next_sunk(wrecks, game.wreck_index)
 
   // The browser scrolls to the button that takes the focus, which could take the boat out of view.
-  task show_boat { Window.scroll_into_view("sea") }
+  task show_boat { Window.scroll_into_view(ids.sea) }
 
   <section class="outcome" aria-label="Outcome" on.keydown={ignore_held_space(event)}>
     <h2>"{game.wreck.name} is afloat!"</h2>

@@ -1,11 +1,14 @@
 // The controls and the figures beside the sea.
+import browser
 import icons { Icon }
 import ./game
 import ./hint_button { HintButton, HintWords }
+import ./ids
+import ./presses { click_counts_for_puff, is_by_key }
+import ./repeats { screen_touches }
 import ./rules/boat { Ends }
 import ./rules/dive { Dive, breaths_in_a_dive }
 import ./rules/puff { largest_puff }
-import ./stage { is_new_press }
 import ./thumbs { ThumbButton, watch_thumbs }
 
 pub view Controls() {
@@ -30,11 +33,12 @@ pub view Controls() {
         min="1"
         max={largest_puff}
         value={Int(game.size)}
+        on.mount={screen_touches(element)}
         on.input={game.choose_size(value)}
       />
     </div>
     <ThumbButton
-      id="puff"
+      id={ids.puff_button}
       class="primary"
       disabled={not game.dive.can_puff()}
       on.press={press_puff(value)}
@@ -42,7 +46,10 @@ pub view Controls() {
       "Puff {game.size.with_noun("unit", "units")}"
     </ThumbButton>
     <div class="second-thoughts">
-      <ThumbButton disabled={not game.can_undo} on.press={game.undo(keeps_keys: is_by_key(value))}>
+      <ThumbButton
+        disabled={not game.can_undo}
+        on.press={game.undo(keeps_keys: is_by_key(value.click_count))}
+      >
         <Icon name={icons.undo_2}/>"Undo"
       </ThumbButton>
       <ThumbButton disabled={not game.can_restart} on.press={game.restart()}>
@@ -56,11 +63,9 @@ pub view Controls() {
 
 // The keys go back to the sea even if the press is ignored.
 fn press_puff(event: PointerEvent) {
-  if is_new_press(event, game.phase) { game.blow(event.time_stamp) }
+  if click_counts_for_puff(event, game.phase) { game.blow(event.time_stamp) }
   game.focus_sea()
 }
-
-fn is_by_key(press: PointerEvent) -> Bool { press.click_count == 0 and not press.touch }
 
 pub view BoatGauges() {
   live air = game.dive.air()

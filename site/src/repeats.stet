@@ -1,7 +1,9 @@
 // After a button is pressed, each repeat works that same button or does nothing. By then the page
 // may have scrolled, or the button may have gone or passed the keys on. So every press is screened
-// here, before any control hears of it.
+// here, before any control hears of it. presses.stet says what a press meets next.
 import browser
+import ./ids
+import ./presses { is_by_key }
 
 // A repeat is the same key, or a pointer within this many pixels, this soon after the press before.
 const repeat_reach = 20.0
@@ -23,9 +25,11 @@ pub fn screen_presses() {
   window.on_pointercancel(_ => end_repeats_later(), capture: true)
   window.on_mousedown(event => screen(event), capture: true)
   window.on_click(event => hear_click(event), capture: true)
+}
 
-  // The slider follows a finger by this event, and needs no click.
-  document.element("input#size").on_touchstart(event => screen(event), passive: false)
+// A slider follows a finger by this event, and needs no click.
+pub fn screen_touches(slider: HTMLInputElement) {
+  slider.on_touchstart(event => screen(event), passive: false)
 }
 
 // A busy page hears the presses that have piled up before its timers, so a repeat is never late.
@@ -58,7 +62,7 @@ fn hear_key(event: KeyboardEvent) {
   end_repeats_later()
 
   // Puff passes the keys to the sea, where they do the same.
-  if not (@worked?.id == "puff" and event.target_element?.id == "sea") { screen(event) }
+  if not (@worked?.id == ids.puff_button and event.target_element?.id == ids.sea) { screen(event) }
 }
 
 fn hear_pointer(event: browser.PointerEvent) {
@@ -77,14 +81,14 @@ fn hear_pointer(event: browser.PointerEvent) {
   }
 }
 
-// A click with no count is a key's, which has been screened and is on the focused button, or
-// else comes from something like voice control, and is no repeat.
+// A key's click is on the focused button, and the key has been screened. One from voice control is
+// no repeat.
 fn hear_click(event: browser.PointerEvent) {
-  if event.detail > 0 {
+  if is_by_key(event.detail) {
+    @worked = document.active_element?.closest("button")
+  } else {
     screen(event)
     if @worked is none { @worked = event.target_element?.closest("button") }
-  } else {
-    @worked = document.active_element?.closest("button")
   }
 
   end_repeats_later()

@@ -1,11 +1,12 @@
 // The canvas: its frames, and aiming by mouse, finger or keys.
 import browser
 import ./game
+import ./ids
 import ./paint/brush { picture_height, picture_width }
 import ./paint/mark { is_on_mark }
 import ./paint/picture { Scene, paint_picture }
 import ./paint/poses { Poses }
-import ./rules/dive { Phase }
+import ./presses { click_counts_for_puff, is_let_go_inside, is_new_keystroke }
 import ./rules/space { Point }
 
 const longest_frame_ms = 250.0
@@ -28,8 +29,8 @@ pub view Stage() {
   }
 
   fn click(event: PointerEvent) {
-    is_inside = 0.0 <= event.x <= event.width and 0.0 <= event.y <= event.height
-    if not @is_mouse or not is_inside or not is_new_press(event, game.phase) { return }
+    if not @is_mouse or not is_let_go_inside(event) { return }
+    if not click_counts_for_puff(event, game.phase) { return }
     game.hover_at(place_of(event))
     game.blow(event.time_stamp)
   }
@@ -43,9 +44,9 @@ pub view Stage() {
     @wheel_turn = 0.0
   }
 
-  // allow(a11y): Space and Enter do what a click does, in `press_key`.
+  // allow(a11y): Space and Enter do what a click does, in `aim_or_puff`.
   <canvas
-    id="sea"
+    id={ids.sea}
     tabindex="0"
     autofocus
     role="application"
@@ -56,14 +57,8 @@ pub view Stage() {
     on.pointerleave={game.hover_at(none)}
     on.click={click(event)}
     on.wheel={turn_wheel(event)}
-    on.keydown={press_key(event)}
+    on.keydown={aim_or_puff(event)}
   ></canvas>
-}
-
-// The second half of a double click is no press, however slow it is. Later clicks are heard only
-// while air is on its way, since in still water they may be meant for a button that has just gone.
-pub fn is_new_press(click: PointerEvent, phase: Phase) -> Bool {
-  click.click_count <= 1 or (click.click_count > 2 and phase == :bubbling)
 }
 
 fn follow(event: PointerEvent) {
@@ -92,7 +87,7 @@ fn tag_zoom_at(canvas_width: F64) -> F64 {
   (full_size_tags_width / max(canvas_width, 1.0)).clamp(1.0, 1.9)
 }
 
-fn press_key(event: KeyEvent) {
+fn aim_or_puff(event: KeyEvent) {
   if event.ctrl or event.alt or event.meta { return }
   step = if event.shift { 1 } else { arrow_step }
   match event.key {
@@ -100,7 +95,7 @@ fn press_key(event: KeyEvent) {
     "ArrowRight" => game.nudge_aim(step, 0)
     "ArrowUp" => game.nudge_aim(0, -step)
     "ArrowDown" => game.nudge_aim(0, step)
-    " " | "Enter" => if not event.repeat { game.blow(event.time_stamp) }
+    " " | "Enter" => if is_new_keystroke(event) { game.blow(event.time_stamp) }
     else => return
   }
 

@@ -20,8 +20,10 @@ test "a second click within half a second spends nothing while the air is still 
 // count of 0.
 test "a double click's second half is never a press, and later clicks are only early ones" {
   clicks = [0, 1, 2, 3, 4].map(click_count => PointerEvent { click_count })
-  expect clicks.map(click => is_new_press(click, :bubbling)) == [true, true, false, true, true]
-  expect clicks.map(click => is_new_press(click, :aiming)) == [true, true, false, false, false]
+  expect clicks.map(click => click_counts_for_puff(click, :bubbling))
+    == [true, true, false, true, true]
+  expect clicks.map(click => click_counts_for_puff(click, :aiming))
+    == [true, true, false, false, false]
 }
 
 test "a press that's let go outside the sea spends nothing" {

@@ -1,6 +1,8 @@
 // A browser sends no click for a finger that shares the screen with another. The dolphin's buttons
 // have to work while a thumb holds the aim, so then they act as the finger lifts.
 import browser
+import ./ids
+import ./presses { is_let_go_inside }
 import ./repeats
 
 // Like the browser's own state, this lasts until a finger lands alone.
@@ -8,7 +10,7 @@ var is_beside_aim = false
 
 pub fn watch_thumbs() {
   window.on_touchstart(event => {
-    is_aiming = event.touches.any(touch => touch.target.as<Element>()?.id == "sea")
+    is_aiming = event.touches.any(touch => touch.target.as<Element>()?.id == ids.sea)
     @is_beside_aim = is_aiming and event.touches.size > 1
   })
 
@@ -18,10 +20,11 @@ pub fn watch_thumbs() {
 
 pub view ThumbButton(on.press: PointerEvent, children: view(), ...button) {
   fn lift(event: PointerEvent) {
-    is_inside = 0.0 <= event.x <= event.width and 0.0 <= event.y <= event.height
-    if not (event.touch and @is_beside_aim and is_inside) { return }
+    if not (event.touch and @is_beside_aim and is_let_go_inside(event)) { return }
     repeats.note_tap(event)
-    on.press(event)
+
+    // This stands for a single click. With no count, it would be taken for a key's.
+    on.press(PointerEvent { ..event, click_count: 1 })
   }
 
   <button on.click={on.press(event)} on.pointerup={lift(event)} ...>children()</button>

@@ -99,3 +99,13 @@ test "a wreck's button does nothing while a finger is on the sea, and then works
   tab.tap("Marigold")
   expect tab.texts(css("header h2")) == ["Marigold"]
 }
+
+test "a second thumb's tap on Undo isn't taken for a key's, so the keys go to the sea" {
+  tab = open_in_window(844, 390)
+  for _ in 0..2 { puff(tab, 370, 600, 3) }
+  hold_aim(tab, 480, 600)
+  tab.focus("Undo")
+  put_thumb_on(tab, "Undo")
+  tab.finger_up(finger: 2)
+  expect tab.is_visible("4 breaths left") and tab.is_focused(sea())
+}
