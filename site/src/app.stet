@@ -2,6 +2,8 @@
 import icons { Icon }
 import widgets/shortcuts
 import widgets/tooltips
+import ./actions
+import ./aiming
 import ./chart { Chart, Goals }
 import ./commands { Order, commands }
 import ./game
@@ -19,11 +21,11 @@ var is_help_open = false
 
 fn obey(order: Order) {
   match order {
-    :bigger => game.choose_size(game.size + 1)
-    :smaller => game.choose_size(game.size - 1)
-    :hint => game.press_hint()
-    :undo => game.undo()
-    :restart => game.restart()
+    :bigger => aiming.choose_size(aiming.size + 1)
+    :smaller => aiming.choose_size(aiming.size - 1)
+    :hint => actions.press_hint()
+    :undo => actions.undo()
+    :restart => actions.start_over()
     :mute => sound.toggle_mute()
     :help => @is_help_open = true
   }
@@ -39,7 +41,7 @@ action close_help() {
 
   @is_help_open = false
   await next_draw()
-  game.go_to_sea()
+  actions.return_from_help()
 }
 
 view Page() {

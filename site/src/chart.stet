@@ -1,4 +1,5 @@
 // The row of wrecks to choose from, and the pearls to be won.
+import ./actions
 import ./game
 import ./rules/logbook { pearls_per_wreck }
 import ./rules/wrecks { wrecks }
@@ -11,7 +12,7 @@ pub view Chart() {
         aria-label={wreck.name}
         aria-current={index == game.wreck_index}
         data-tip="{wreck.name}: {won} of {pearls_per_wreck} pearls"
-        on.click={game.visit(index)}
+        on.click={actions.choose_wreck(index)}
       >
         "{index + 1}"
         <span>

@@ -1,5 +1,7 @@
 // The Hint button, and what the dolphin has to say.
+import ./actions
 import ./game
+import ./hints
 import ./ids
 import ./presses { click_counts_for_hint }
 import ./rules/hint { Hint }
@@ -8,11 +10,11 @@ import ./thumbs { ThumbButton }
 // A mouse doesn't give this the focus, or the Space that was meant to puff would press it again.
 pub view HintButton() {
   <ThumbButton
-    disabled={not game.can_hint}
+    disabled={not hints.can_ask}
     on.mousedown.prevent={}
-    on.press={if click_counts_for_hint(value) { game.press_hint() }}
+    on.press={if click_counts_for_hint(value) { actions.press_hint() }}
   >
-    match game.hint {
+    match hints.hint {
       none => "Hint"
       some(:raise_in(_, _)) => "Show me"
       some(:take_back(_)) => "Go back"
@@ -23,9 +25,9 @@ pub view HintButton() {
 pub view HintWords() {
   <div id={ids.hint_words} class="hint-words">
     <p role="status">
-      if game.hint is some(hint) {
+      if hints.hint is some(hint) {
         {describe(hint)}
-      } else if game.is_thinking {
+      } else if hints.is_thinking {
         "The dolphin is thinking…"
       }
     </p>

@@ -1,4 +1,5 @@
 // The card that ends a dive.
+import ./actions
 import ./chart { Goals }
 import ./game
 import ./ids
@@ -30,16 +31,6 @@ view Later(pause: Duration, children: view()) {
   if @is_due { children() }
 }
 
-fn dive_again() {
-  game.restart()
-  game.go_to_sea()
-}
-
-fn take_back() {
-  game.undo()
-  game.go_to_sea()
-}
-
 view Raised() {
   live effort = game.dive.effort()
   live next = game.logbook.next_sunk(wrecks, game.wreck_index)
@@ -61,9 +52,11 @@ view Raised() {
       </p>
     }
     <footer>
-      <button autofocus={@next is none} on.click={dive_again()}>"Dive again"</button>
+      <button autofocus={@next is none} on.click={actions.dive_again()}>"Dive again"</button>
       if @next is some(index) {
-        <button class="primary" autofocus on.click={game.visit(index)}>"Next wreck"</button>
+        <button class="primary" autofocus on.click={actions.choose_wreck(index)}>
+          "Next wreck"
+        </button>
       }
     </footer>
   </section>
@@ -74,8 +67,8 @@ view OutOfBreath() {
     <h2>"Out of breath"</h2>
     <p>{advice(game.dive)}</p>
     <footer>
-      <button on.click={take_back()}>"Take back the last breath"</button>
-      <button class="primary" autofocus on.click={dive_again()}>"Try again"</button>
+      <button on.click={actions.take_back_last_breath()}>"Take back the last breath"</button>
+      <button class="primary" autofocus on.click={actions.dive_again()}>"Try again"</button>
     </footer>
   </section>
 }

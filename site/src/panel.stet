@@ -1,10 +1,11 @@
 // The controls and the figures beside the sea.
 import browser
 import icons { Icon }
+import ./actions
+import ./aiming
 import ./game
 import ./hint_button { HintButton, HintWords }
 import ./ids
-import ./presses { click_counts_for_puff, is_by_key }
 import ./repeats { screen_touches }
 import ./rules/boat { Ends }
 import ./rules/dive { Dive, breaths_in_a_dive }
@@ -32,39 +33,30 @@ pub view Controls() {
         type="range"
         min="1"
         max={largest_puff}
-        value={Int(game.size)}
+        value={Int(aiming.size)}
         on.mount={screen_touches(element)}
-        on.input={game.choose_size(value)}
+        on.input={aiming.choose_size(value)}
       />
     </div>
     <ThumbButton
       id={ids.puff_button}
       class="primary"
       disabled={not game.dive.can_puff()}
-      on.press={press_puff(value)}
+      on.press={actions.press_puff(value)}
     >
-      "Puff {game.size.with_noun("unit", "units")}"
+      "Puff {aiming.size.with_noun("unit", "units")}"
     </ThumbButton>
     <div class="second-thoughts">
-      <ThumbButton
-        disabled={not game.can_undo}
-        on.press={game.undo(keeps_keys: is_by_key(value.click_count))}
-      >
+      <ThumbButton disabled={not game.can_undo} on.press={actions.press_undo(value)}>
         <Icon name={icons.undo_2}/>"Undo"
       </ThumbButton>
-      <ThumbButton disabled={not game.can_restart} on.press={game.restart()}>
+      <ThumbButton disabled={not game.can_restart} on.press={actions.start_over()}>
         <Icon name={icons.rotate_ccw}/>"Start over"
       </ThumbButton>
       <HintButton/>
     </div>
     <HintWords/>
   </section>
-}
-
-// The keys go back to the sea even if the press is ignored.
-fn press_puff(event: PointerEvent) {
-  if click_counts_for_puff(event, game.phase) { game.blow(event.time_stamp) }
-  game.focus_sea()
 }
 
 pub view BoatGauges() {

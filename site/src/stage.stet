@@ -1,6 +1,10 @@
 // The canvas: its frames, and aiming by mouse, finger or keys.
 import browser
+import ./actions
+import ./aiming
+import ./clock
 import ./game
+import ./hints
 import ./ids
 import ./paint/brush { picture_height, picture_width }
 import ./paint/mark { is_on_mark }
@@ -25,14 +29,14 @@ pub view Stage() {
   // A finger hides what it points at, so it only aims, and the Puff button does the rest.
   fn press(event: PointerEvent) {
     @is_mouse = not (event.touch or event.pen)
-    if @is_mouse { game.hover_at(place_of(event)) } else { game.aim_at(place_of(event)) }
+    if @is_mouse { aiming.hover_at(place_of(event)) } else { aiming.aim_at(place_of(event)) }
   }
 
   fn click(event: PointerEvent) {
     if not @is_mouse or not is_let_go_inside(event) { return }
     if not click_counts_for_puff(event, game.phase) { return }
-    game.hover_at(place_of(event))
-    game.blow(event.time_stamp)
+    aiming.hover_at(place_of(event))
+    actions.press_sea(event.time_stamp)
   }
 
   fn turn_wheel(event: PointerEvent) {
@@ -40,7 +44,7 @@ pub view Stage() {
     event.prevent_default()
     @wheel_turn += event.dy
     if @wheel_turn.abs() < wheel_step { return }
-    game.choose_size(game.size + (if @wheel_turn < 0.0 { 1 } else { -1 }))
+    aiming.choose_size(aiming.size + (if @wheel_turn < 0.0 { 1 } else { -1 }))
     @wheel_turn = 0.0
   }
 
@@ -54,7 +58,7 @@ pub view Stage() {
     on.mount={await animate(element)}
     on.pointerdown={press(event)}
     on.pointermove={follow(event)}
-    on.pointerleave={game.hover_at(none)}
+    on.pointerleave={aiming.hover_at(none)}
     on.click={click(event)}
     on.wheel={turn_wheel(event)}
     on.keydown={aim_or_puff(event)}
@@ -62,7 +66,7 @@ pub view Stage() {
 }
 
 fn follow(event: PointerEvent) {
-  if drags_aim(event) { game.aim_at(place_of(event)) } else { game.hover_at(place_of(event)) }
+  if drags_aim(event) { aiming.aim_at(place_of(event)) } else { aiming.hover_at(place_of(event)) }
 }
 
 // Whether the aim stays where this pointer leaves it. Otherwise it's only borrowed.
@@ -79,7 +83,7 @@ fn place_of(event: PointerEvent) -> Point {
     y: (event.y * scale).round().to_int_clamped(),
   }
 
-  shown = game.marked else return place
+  shown = hints.marked else return place
   if is_on_mark(place, game.dive, shown, tag_zoom_at(event.width)) { shown.aim } else { place }
 }
 
@@ -91,11 +95,11 @@ fn aim_or_puff(event: KeyEvent) {
   if event.ctrl or event.alt or event.meta { return }
   step = if event.shift { 1 } else { arrow_step }
   match event.key {
-    "ArrowLeft" => game.nudge_aim(-step, 0)
-    "ArrowRight" => game.nudge_aim(step, 0)
-    "ArrowUp" => game.nudge_aim(0, -step)
-    "ArrowDown" => game.nudge_aim(0, step)
-    " " | "Enter" => if is_new_keystroke(event) { game.blow(event.time_stamp) }
+    "ArrowLeft" => aiming.nudge_aim(-step, 0)
+    "ArrowRight" => aiming.nudge_aim(step, 0)
+    "ArrowUp" => aiming.nudge_aim(0, -step)
+    "ArrowDown" => aiming.nudge_aim(0, step)
+    " " | "Enter" => if is_new_keystroke(event) { actions.press_sea(event.time_stamp) }
     else => return
   }
 
@@ -116,8 +120,8 @@ fn animate(canvas: HTMLCanvasElement) {
       (poses, posed_wreck) = (Poses(game.dive), game.wreck_index)
     }
 
-    events = game.advance(seconds)
-    poses.follow(game.dive, game.puff.aim, events, seconds)
+    events = clock.advance(seconds)
+    poses.follow(game.dive, aiming.puff.aim, events, seconds)
     if Window.matches_media("(prefers-reduced-motion: reduce)") {
       poses.skip_salvage()
     } else {
@@ -129,8 +133,8 @@ fn animate(canvas: HTMLCanvasElement) {
     paint_picture(pen, Scene {
       wreck: game.wreck,
       dive: game.dive,
-      puff: game.puff,
-      marked: game.marked,
+      puff: aiming.puff,
+      marked: hints.marked,
       poses,
       tag_zoom: tag_zoom_at(F64(canvas.client_width)),
     })
