@@ -121,7 +121,7 @@ button.primary { border: 0; background: var(--gold); color: #2b2003; font-weight
 .price { color: var(--mist); font-size: 0.78rem; }
 .price.paid { color: var(--gold); }
 
-.hint {
+.prompt {
   position: absolute;
   top: 10.5%;
   left: 50%;

@@ -47,7 +47,7 @@ action close_help() {
 view Page() {
   <main class="dark" on.mount={screen_presses()} on.keydown={obey_shortcut(event)}>
     <Heading/>
-    <div class="stage"><Stage/><FirstHint/><Outcome/><ReefList/></div>
+    <div class="stage"><Stage/><NewcomerPrompt/><Outcome/><ReefList/></div>
     <Controls/>
     <BoatGauges/>
     <AirCount/>
@@ -78,9 +78,9 @@ view Heading() {
   </header>
 }
 
-view FirstHint() {
+view NewcomerPrompt() {
   if game.logbook.is_empty() and game.dive.puffs.is_empty() {
-    <p class="hint">
+    <p class="prompt">
       <span class="for-mouse">"Point under the boat, and click to puff"</span>
       <span class="for-touch">"Drag to aim under the boat, then press Puff"</span>
     </p>

@@ -91,7 +91,7 @@ test "the keys in the help do what it says, but not while it's open" {
 
 test "a newcomer is told how to puff, until they have" {
   tab = open_game()
-  expect tab.is_visible("Point under the boat, and click to puff")
+  expect tab.texts(css(".prompt")) == ["Point under the boat, and click to puff"]
   puff(tab, 370, 580, 1)
   expect not tab.is_visible("Point under the boat, and click to puff")
 }

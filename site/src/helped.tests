@@ -35,7 +35,7 @@ test "the whole fleet can be raised by following the hints, for one pearl each" 
 
   expect tab.texts(css(".finale")) == ["The whole fleet is up, and you have 9 of 27 pearls."]
   tab.reload()
-  expect tab.count(css(".chart .won")) == 9 and tab.count(css(".hint")) == 0
+  expect tab.count(css(".chart .won")) == 9 and tab.count(css(".prompt")) == 0
 }
 
 test "a helped win earns one pearl, and the same puffs earn the rest in an unhelped dive" {

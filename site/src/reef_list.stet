@@ -1,6 +1,6 @@
 // The reef in words, for a screen reader.
 import ./game
-import ./paint/markers { tally }
+import ./paint/labels { tally }
 import ./rules/pocket { Pocket }
 import ./rules/wreck { hold_count }
 

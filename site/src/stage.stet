@@ -16,8 +16,9 @@ import ./rules/space { Point }
 const longest_frame_ms = 250.0
 const arrow_step = 10
 
-// On a canvas that's narrower than this, the tags and the mark shrink less than the picture does.
-const full_size_tags_width = 720.0
+// The overlay is the tags and the mark. On a canvas that's narrower than this, it shrinks less than
+// the picture does.
+const full_size_overlay_width = 720.0
 
 // How far the wheel has to turn to change the puff by one unit.
 const wheel_step = 50.0
@@ -84,11 +85,11 @@ fn place_of(event: PointerEvent) -> Point {
   }
 
   shown = hints.marked else return place
-  if is_on_mark(place, game.dive, shown, tag_zoom_at(event.width)) { shown.aim } else { place }
+  if is_on_mark(place, game.dive, shown, overlay_zoom_at(event.width)) { shown.aim } else { place }
 }
 
-fn tag_zoom_at(canvas_width: F64) -> F64 {
-  (full_size_tags_width / max(canvas_width, 1.0)).clamp(1.0, 1.9)
+fn overlay_zoom_at(canvas_width: F64) -> F64 {
+  (full_size_overlay_width / max(canvas_width, 1.0)).clamp(1.0, 1.9)
 }
 
 fn aim_or_puff(event: KeyEvent) {
@@ -136,7 +137,7 @@ fn animate(canvas: HTMLCanvasElement) {
       puff: aiming.puff,
       marked: hints.marked,
       poses,
-      tag_zoom: tag_zoom_at(F64(canvas.client_width)),
+      overlay_zoom: overlay_zoom_at(F64(canvas.client_width)),
     })
   }
 }

@@ -6,7 +6,7 @@ import ../rules/wreck { rail_y }
 import ./air { paint_pool }
 import ./brush { Pen, at }
 import ./hull { paint_hold, paint_hull, paint_mast_stump, paint_name, paint_rigging }
-import ./markers { paint_hold_markers }
+import ./labels { paint_hold_tags }
 import ./picture { Scene }
 import ./salvage { Salvage }
 
@@ -40,6 +40,6 @@ fn paint_holds(pen: Pen, scene: Scene) {
     hold = scene.dive.sea.pockets[index]
     paint_hold(pen, hold.arch)
     paint_pool(pen, hold.arch, scene.poses.pockets[index].waterline, scene.poses.seconds)
-    if scene.dive.phase() != :raised { paint_hold_markers(pen, hold, load, need, scene.tag_zoom) }
+    if scene.dive.phase() != :raised { paint_hold_tags(pen, hold, load, need, scene.overlay_zoom) }
   }
 }

@@ -11,8 +11,8 @@ import ./brush { Pen, at }
 import ./current { paint_current }
 import ./distance { paint_distance, paint_perch, paint_support }
 import ./dolphin { paint_swimmer }
+import ./labels { paint_hold_tags, paint_next_tag, paint_pocket_labels }
 import ./mark { paint_mark }
-import ./markers { paint_hold_markers, paint_next_tag, paint_pocket_markers }
 import ./plants { paint_kelp, paint_ledge_life, paint_seabed_life }
 import ./poses { PocketPose, Poses }
 import ./pufferfish { paint_pufferfish }
@@ -31,7 +31,8 @@ pub data Scene {
   puff: Puff,
   marked: Puff?,
   poses: read Poses,
-  tag_zoom: F64,
+  // How much the tags and the mark are enlarged, for a small screen.
+  overlay_zoom: F64,
 }
 
 pub fn paint_picture(pen: Pen, scene: Scene) {
@@ -46,14 +47,14 @@ pub fn paint_picture(pen: Pen, scene: Scene) {
   paint_reef(pen, scene)
   paint_swimmer(pen, scene, salvage)
   paint_shallows(pen, poses.seconds)
-  if scene.marked is some(shown) { paint_mark(pen, dive, shown, scene.tag_zoom) }
+  if scene.marked is some(shown) { paint_mark(pen, dive, shown, scene.overlay_zoom) }
   if dive.can_puff() { paint_aim(pen, dive, scene.puff, poses.seconds) }
   paint_bubbles(pen, dive.sea.bubbles)
   paint_ripples(pen, poses.ripples)
 
   // These show only while air is on its way, so it mustn't cover them.
   for index in hold_count..dive.sea.pockets.size {
-    if dive.next_pocket(index) is some(next) { paint_next_tag(pen, next, scene.tag_zoom) }
+    if dive.next_pocket(index) is some(next) { paint_next_tag(pen, next, scene.overlay_zoom) }
   }
 }
 
@@ -75,7 +76,7 @@ fn paint_reef(pen: Pen, scene: Scene) {
     paint_pocket(pen, pockets[index], scene.poses.pockets[index], scene.poses.seconds)
   }
 
-  for pocket in pockets[hold_count..] { paint_pocket_markers(pen, pocket, scene.tag_zoom) }
+  for pocket in pockets[hold_count..] { paint_pocket_labels(pen, pocket, scene.overlay_zoom) }
 }
 
 fn paint_pocket(pen: Pen, pocket: Pocket, pose: PocketPose, seconds: F64) {

@@ -189,6 +189,7 @@ pub fn Dive.next_pocket(self, index: Int) -> Pocket? {
   Pocket(pocket.arch, kind: :guarded(side, not is_puffed))
 }
 
+// This is the last of the guards that presses.stet lists.
 fn Dive.heeds_press(self, since_last_puff: Duration) -> Bool {
   claim result
     == (@puffs.size < 5
@@ -197,7 +198,7 @@ fn Dive.heeds_press(self, since_last_puff: Duration) -> Bool {
   @can_puff() and (@sea.is_still() or since_last_puff > double_press)
 }
 
-// Does nothing unless the dolphin is ready, since there's no puff to be shown otherwise.
+// Does nothing unless the phase is `:aiming`, since there's no puff to be shown otherwise.
 pub fn Dive.accept_help(edit self) {
   claim @is_helped == (old @is_helped or old @phase() == :aiming)
 
@@ -207,7 +208,8 @@ pub fn Dive.accept_help(edit self) {
   if @phase() == :aiming { @is_helped = true }
 }
 
-// Returns false, and does nothing, unless the dolphin is ready.
+// Returns false, and does nothing, unless the phase is `:aiming`. An early puff goes by `press`,
+// which settles the water first.
 pub fn Dive.blow(edit self, puff: Puff) -> Bool {
   claim result == (old @phase() == :aiming)
   claim if result { @puffs == old @puffs + [puff.size] } else { identical(self, old self) }

@@ -1,4 +1,4 @@
-// The numbers and arrows that let a player work a puzzle out.
+// The tags, arrows and brim lines that let a player work a puzzle out.
 import browser
 import ../rules/pocket { Pocket }
 import ../rules/space { Side }
@@ -31,7 +31,7 @@ pub fn next_label(next: Pocket) -> Text {
 }
 
 // Shows how full a pocket is, how far it can fill and where it will overflow.
-pub fn paint_pocket_markers(pen: Pen, pocket: Pocket, zoom: F64) {
+pub fn paint_pocket_labels(pen: Pen, pocket: Pocket, zoom: F64) {
   paint_outlet(pen, pocket, pocket.outlet(), 0.8)
   if pocket.arch.left.y == pocket.arch.right.y {
     paint_outlet(pen, pocket, pocket.outlet().opposite(), 0.4)
@@ -54,7 +54,7 @@ pub fn paint_next_tag(pen: Pen, next: Pocket, zoom: F64) {
   paint_tag(pen, next_label(next), x, y, "#ffd166", zoom)
 }
 
-pub fn paint_hold_markers(pen: Pen, hold: Pocket, load: Int, need: Int, zoom: F64) {
+pub fn paint_hold_tags(pen: Pen, hold: Pocket, load: Int, need: Int, zoom: F64) {
   crown = hold.arch.crown
   middle = (hold.arch.left.x + hold.arch.right.x) / 2
   paint_tag(pen, "load {load}", middle, crown.y - 5, "#ffd166", zoom)
