@@ -2,14 +2,13 @@
 import ./game
 import ./paint/labels { tally }
 import ./rules/pocket { Pocket }
-import ./rules/wreck { hold_count }
 
 pub view ReefList() {
   <ul class="reef sr-only" aria-label="The reef">
-    for i, pocket in game.dive.sea.pockets[hold_count..] key i {
+    for index in game.dive.wreck.reef_indexes() {
       <li>
-        {describe(pocket)}
-        if game.dive.next_pocket(hold_count + i) is some(next) {
+        {describe(game.dive.sea.pockets[index])}
+        if game.dive.next_pocket(index) is some(next) {
           ". Next: room for {next.capacity()}, spilling {next.outlet().name}"
         }
       </li>

@@ -2,7 +2,7 @@
 import browser
 import math { pi }
 import ../rules/space { surface_y }
-import ../rules/wreck { rail_y }
+import ../rules/wreck { bow_hold, rail_y, stern_hold }
 import ./air { paint_pool }
 import ./brush { Pen, at }
 import ./hull { paint_hold, paint_hull, paint_mast_stump, paint_name, paint_rigging }
@@ -36,7 +36,8 @@ pub fn paint_boat(pen: Pen, scene: Scene, salvage: Salvage) {
 
 fn paint_holds(pen: Pen, scene: Scene) {
   (loads, needs) = (scene.wreck.load, scene.dive.needs())
-  for index, (load, need) in [(loads.bow, needs.bow), (loads.stern, needs.stern)] {
+  ends = [(bow_hold, loads.bow, needs.bow), (stern_hold, loads.stern, needs.stern)]
+  for (index, load, need) in ends {
     hold = scene.dive.sea.pockets[index]
     paint_hold(pen, hold.arch)
     paint_pool(pen, hold.arch, scene.poses.pockets[index].waterline, scene.poses.seconds)

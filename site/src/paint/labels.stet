@@ -33,9 +33,7 @@ pub fn next_label(next: Pocket) -> Text {
 // Shows how full a pocket is, how far it can fill and where it will overflow.
 pub fn paint_pocket_labels(pen: Pen, pocket: Pocket, zoom: F64) {
   paint_outlet(pen, pocket, pocket.outlet(), 0.8)
-  if pocket.arch.left.y == pocket.arch.right.y {
-    paint_outlet(pen, pocket, pocket.outlet().opposite(), 0.4)
-  }
+  if pocket.arch.has_level_lips() { paint_outlet(pen, pocket, pocket.outlet().opposite(), 0.4) }
 
   capacity = pocket.capacity()
   if capacity == 0 { return }

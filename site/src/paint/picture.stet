@@ -3,7 +3,7 @@ import browser
 import ../rules/dive { Dive }
 import ../rules/pocket { Pocket }
 import ../rules/puff { Puff }
-import ../rules/wreck { Wreck, hold_count, rail_y }
+import ../rules/wreck { Wreck, rail_y }
 import ./aim { paint_aim }
 import ./air { paint_bubbles, paint_pool, paint_ripples }
 import ./boat { paint_boat }
@@ -53,7 +53,7 @@ pub fn paint_picture(pen: Pen, scene: Scene) {
   paint_ripples(pen, poses.ripples)
 
   // These show only while air is on its way, so it mustn't cover them.
-  for index in hold_count..dive.sea.pockets.size {
+  for index in dive.wreck.reef_indexes() {
     if dive.next_pocket(index) is some(next) { paint_next_tag(pen, next, scene.overlay_zoom) }
   }
 }
@@ -71,12 +71,12 @@ fn paint_backdrop(pen: Pen, scene: Scene) {
 }
 
 fn paint_reef(pen: Pen, scene: Scene) {
-  pockets = scene.dive.sea.pockets
-  for index in hold_count..pockets.size {
+  (pockets, reef) = (scene.dive.sea.pockets, scene.dive.wreck.reef_indexes())
+  for index in reef {
     paint_pocket(pen, pockets[index], scene.poses.pockets[index], scene.poses.seconds)
   }
 
-  for pocket in pockets[hold_count..] { paint_pocket_labels(pen, pocket, scene.overlay_zoom) }
+  for index in reef { paint_pocket_labels(pen, pockets[index], scene.overlay_zoom) }
 }
 
 fn paint_pocket(pen: Pen, pocket: Pocket, pose: PocketPose, seconds: F64) {

@@ -20,6 +20,8 @@ pub fn Arch.lip(self, side: Side) -> Point {
   if side == :left { @left } else { @right }
 }
 
+pub fn Arch.has_level_lips(self) -> Bool { @left.y == @right.y }
+
 pub fn Arch.spans(self, x: Int) -> Bool { @left.x <= x <= @right.x }
 
 // The y of the underside. Beyond a lip, it's the y of that lip.

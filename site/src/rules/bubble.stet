@@ -2,7 +2,7 @@
 import ./arch { Arch }
 import ./current { Current, drift_at }
 import ./pocket { Pocket }
-import ./space { Point, Side, sea_width, surface_y }
+import ./space { Point, Side, surface_y }
 
 const rising_speed = 4
 const sliding_speed = 4
@@ -10,7 +10,7 @@ const gap_in_pour = 13
 const ticks_in_flight = 24
 
 // How far past a lip a bubble goes before it rises again.
-pub const lip_clearance = 12
+const lip_clearance = 12
 
 // A thrown bubble whose `age` is below zero is still waiting its turn to leave the dolphin.
 pub type Motion =
@@ -88,9 +88,13 @@ pub fn Bubble.next_move(self, pockets: [Pocket], currents: [Current]) -> Move {
 pub fn leaving(pocket: Pocket, side: Side, from: Point) -> Bubble {
   claim result.at == from and result.is_leaving_by(pocket.arch, side)
 
-  lip = pocket.arch.lip(side)
-  past = Point { x: lip.x + side.direction * lip_clearance, y: lip.y }
-  Bubble { at: from, motion: :spilling(past) }
+  Bubble { at: from, motion: :spilling(outside_lip(pocket.arch, side)) }
+}
+
+// Where air that leaves by this lip starts to rise again.
+pub fn outside_lip(arch: Arch, side: Side) -> Point {
+  lip = arch.lip(side)
+  Point { x: lip.x + side.direction * lip_clearance, y: lip.y }
 }
 
 // Many units that leave a pocket at once, lined up behind the lip.

@@ -61,7 +61,7 @@ type Throws {
 fn number_of(point: Point) -> Int { point.y * (sea_width + 1) + point.x }
 
 fn Throws.new(wreck: Wreck) -> Throws {
-  Throws { dolphin: wreck.dolphin, sea: Sea(wreck.pockets(), currents: wreck.currents) }
+  Throws { dolphin: wreck.dolphin, sea: wreck.starting_sea() }
 }
 
 fn Throws.try_out(edit self, puff: Puff) -> Choice {

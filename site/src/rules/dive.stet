@@ -3,7 +3,7 @@ import ./boat { Ends, Verdict, is_past_balancing, judge, needs, would_lift }
 import ./pocket { Pocket }
 import ./puff { Puff }
 import ./sea { Event, Sea, is_later_state }
-import ./wreck { Effort, Wreck }
+import ./wreck { Effort, Wreck, bow_hold, stern_hold }
 
 pub const breaths_in_a_dive = 5
 
@@ -19,6 +19,7 @@ pub type Dive {
   pub readonly puffs: List<Int> = [],
   // Whether the player has been shown a puff.
   pub readonly is_helped: Bool = false,
+  // Whether the pufferfish have turned for the latest puff, as they do once its air has settled.
   have_fish_turned: Bool = true,
 }
   // The sea has the boat's two holds, and then the wreck's own reef and currents.
@@ -75,8 +76,7 @@ pub fn Dive.new(wreck: Wreck) -> Dive {
   claim result.puffs.is_empty() and result.sea.is_still() and result.sea.lost == 0
   claim not result.is_helped
 
-  sea = Sea(wreck.pockets(), currents: wreck.currents)
-  Dive { wreck: Frozen.of(wreck), sea }
+  Dive { wreck: Frozen.of(wreck), sea: wreck.starting_sea() }
 }
 
 // The air that's trapped in the boat.
@@ -86,14 +86,15 @@ pub fn Dive.air(self) -> Ends {
   air_in_holds(@sea)
 }
 
+// `tick` needs this partway through, when the dive's claims may not hold, so it can't call `air`.
 fn air_in_holds(sea: Sea) -> Ends {
-  Ends { bow: sea.pockets[0].held, stern: sea.pockets[1].held }
+  Ends { bow: sea.pockets[bow_hold].held, stern: sea.pockets[stern_hold].held }
 }
 
 pub fn Dive.room(self) -> Ends {
   claim @sea.pockets[0].is_full_with(result.bow) and @sea.pockets[1].is_full_with(result.stern)
 
-  Ends { bow: @sea.pockets[0].capacity(), stern: @sea.pockets[1].capacity() }
+  Ends { bow: @sea.pockets[bow_hold].capacity(), stern: @sea.pockets[stern_hold].capacity() }
 }
 
 pub fn Dive.needs(self) -> Ends {

@@ -2,12 +2,11 @@
 // reach a pocket makes no difference, so each can be followed to its end before the next begins.
 // A pocket has only a few dozen states, and the rules are asked once what each of them does.
 import ./boat { Ends, judge }
-import ./bubble { lip_clearance }
+import ./bubble { outside_lip }
 import ./dive { Dive }
 import ./pocket { Pocket }
 import ./sea { Sea }
-import ./space { Point, Side }
-import ./wreck { Wreck }
+import ./wreck { Wreck, bow_hold, stern_hold }
 
 // The state that a pocket goes to, the units that it lets go, and the pocket that they reach.
 data Step { state: Int, units: Int, to: Int? }
@@ -24,7 +23,7 @@ pub type Forecast {
 pub type Position = List<Int>
 
 pub fn Forecast.new(wreck: Wreck) -> Forecast {
-  sea = Sea(wreck.pockets(), currents: wreck.currents)
+  sea = wreck.starting_sea()
   Forecast { load: wreck.load, states: sea.pockets.map(pocket => states_from(pocket, sea)) }
 }
 
@@ -42,11 +41,15 @@ fn states_from(first: Pocket, sea: Sea) -> List<State> {
     freed = turned.turn_fish()
     states.push(State {
       pocket,
-      on_unit: Step { state: index_in(edit found, filled), units: spilled, to: next(pocket, sea) },
+      on_unit: Step {
+        state: index_in(edit found, filled),
+        units: spilled,
+        to: spills_into(pocket, sea),
+      },
       on_fish_turn: Step {
         state: index_in(edit found, turned),
         units: freed,
-        to: next(turned, sea),
+        to: spills_into(turned, sea),
       },
     })
   }
@@ -62,14 +65,12 @@ fn index_in(edit found: List<Pocket>, pocket: Pocket) -> Int {
 
 // Whose turn it is to overflow matters only between level lips.
 fn are_alike(a: Pocket, b: Pocket) -> Bool {
-  if a.arch.left.y == a.arch.right.y { a == b } else { a.held == b.held and a.kind == b.kind }
+  if a.arch.has_level_lips() { a == b } else { a.held == b.held and a.kind == b.kind }
 }
 
 // The pocket that this one's next overflow will reach.
-fn next(pocket: Pocket, sea: Sea) -> Int? {
-  side = pocket.outlet()
-  lip = pocket.arch.lip(side)
-  sea.pocket_above(Point { x: lip.x + side.direction * lip_clearance, y: lip.y })
+fn spills_into(pocket: Pocket, sea: Sea) -> Int? {
+  sea.pocket_above(outside_lip(pocket.arch, pocket.outlet()))
 }
 
 pub fn Forecast.position_of(self, dive: Dive) -> Position {
@@ -84,7 +85,7 @@ fn Forecast.held(self, position: [Int], index: Int) -> Int {
 }
 
 pub fn Forecast.air(self, position: [Int]) -> Ends {
-  Ends { bow: @held(position, 0), stern: @held(position, 1) }
+  Ends { bow: @held(position, bow_hold), stern: @held(position, stern_hold) }
 }
 
 // Gives a unit to each of `pockets`, and lets the water settle. Returns whether the boat lifts.

@@ -87,7 +87,7 @@ pub fn Pocket.outlet(self) -> Side {
   claim @is_highest_open(result)
 
   if @kind is :guarded(side, true) { return side.opposite() }
-  if @arch.left.y == @arch.right.y { return @turn }
+  if @arch.has_level_lips() { return @turn }
   if @arch.left.y < @arch.right.y { :left } else { :right }
 }
 

@@ -4,9 +4,13 @@ import ./arch { Arch }
 import ./boat { Ends }
 import ./current { Current }
 import ./pocket { Pocket }
+import ./sea { Sea }
 import ./space { Point, Side }
 
-pub const hold_count = 2
+// A sea's pockets are the boat's two holds and then the reef, and an index picks one of them.
+pub const bow_hold = 0
+pub const stern_hold = 1
+const hold_count = 2
 
 const hold_width = 150
 const hold_depth = 62
@@ -34,7 +38,6 @@ pub data Wreck {
   currents: List<Current> = [],
 }
 
-// The bow's hold comes first, then the stern's, and then the reef.
 pub fn Wreck.pockets(self) -> List<Pocket> {
   claim result.size == 2 + @reef.size and result[2..] == @reef
   claim every pocket in result[..2] { pocket.kind == :fixed and pocket.held == 0 }
@@ -42,6 +45,10 @@ pub fn Wreck.pockets(self) -> List<Pocket> {
 
   [Pocket(hold(@mast_x, :left)), Pocket(hold(@mast_x, :right))] + @reef
 }
+
+pub fn Wreck.reef_indexes(self) -> List<Int> { List.filled_by(@reef.size, i => hold_count + i) }
+
+pub fn Wreck.starting_sea(self) -> Sea { Sea(@pockets(), currents: @currents) }
 
 fn hold(mast_x: Int, side: Side) -> Arch {
   inner = Point { x: mast_x, y: rail_y + mast_stump }

@@ -5,7 +5,7 @@ import ./helpers { played, puff_at }
 import ./puff { Puff, PuffSize }
 import ./solutions { quick_solutions, thrifty_solutions }
 import ./space { sea_width, seabed_y, surface_y }
-import ./wreck { hold_count, rail_y }
+import ./wreck { rail_y }
 
 test "every wreck can be raised, and none floats by itself" {
   index = each(0..wrecks.size)
@@ -53,7 +53,9 @@ test "whichever lip air can leave by, it next meets a higher pocket or the surfa
       met = sea.pockets.filter(
         other => other.arch.spans(end.x) and other.underside_at(end.x) == end.y
       )
-      expect end.y < surface_y + 8 or (index >= hold_count and met.size == 1)
+
+      // The first two pockets are the holds, whose air has to reach the surface.
+      expect end.y < surface_y + 8 or (index >= 2 and met.size == 1)
       expect met.all(other => other.arch.crown.y < pocket.arch.crown.y)
     }
   }
