@@ -5,7 +5,7 @@ import ./helpers {
   color, holds, open_game, open_in_window, open_large, puff, puff_button, settle, start_puff,
   wait_midway,
 }
-import ./paint/labels { next_label }
+import ./pocket_words { next_label }
 import ./rules/dive { Dive }
 import ./rules/helpers as dives { puff_at }
 import ./rules/wrecks { wrecks }

@@ -8,8 +8,9 @@ import ./hints
 import ./ids
 import ./paint/brush { picture_height, picture_width }
 import ./paint/mark { is_on_mark }
-import ./paint/picture { Scene, paint_picture }
+import ./paint/picture { paint_picture }
 import ./paint/poses { Poses }
+import ./paint/scene { Scene }
 import ./presses { click_counts_for_puff, is_let_go_inside, is_new_keystroke }
 import ./rules/space { Point }
 
@@ -132,7 +133,6 @@ fn animate(canvas: HTMLCanvasElement) {
     scale = fit(canvas)
     pen.set_transform(scale, 0, 0, scale, 0, 0)
     paint_picture(pen, Scene {
-      wreck: game.wreck,
       dive: game.dive,
       puff: aiming.puff,
       marked: hints.marked,

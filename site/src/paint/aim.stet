@@ -2,7 +2,7 @@
 import browser
 import ../rules/dive { Dive }
 import ../rules/puff { Puff, reach }
-import ../rules/space { Point, sea_width, seabed_y, surface_y }
+import ../rules/space { sea_width, seabed_y, surface_y }
 import ./brush { Pen, disc, ring, stroke_with }
 
 pub fn paint_aim(pen: Pen, dive: Dive, puff: Puff, seconds: F64) {

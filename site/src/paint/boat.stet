@@ -7,15 +7,15 @@ import ./air { paint_pool }
 import ./brush { Pen, at }
 import ./hull { paint_hold, paint_hull, paint_mast_stump, paint_name, paint_rigging }
 import ./labels { paint_hold_tags }
-import ./picture { Scene }
 import ./salvage { Salvage }
+import ./scene { Scene }
 
 // The boat rolls about a line that's this far from its rail.
 const axis_depth = 40.0
 const floating_rail_y = F64(surface_y) + 22.0
 
 pub fn paint_boat(pen: Pen, scene: Scene, salvage: Salvage) {
-  (x, y, seconds) = (F64(scene.wreck.mast_x), F64(rail_y), scene.poses.seconds)
+  (x, y, seconds) = (F64(scene.dive.wreck.mast_x), F64(rail_y), scene.poses.seconds)
   bobbing = 3.0 * (seconds * 1.3).sin()
   roll = (pi * salvage.rolled).cos()
   at(pen, x, y + (floating_rail_y + bobbing - y) * salvage.risen - axis_depth, () => {
@@ -29,13 +29,13 @@ pub fn paint_boat(pen: Pen, scene: Scene, salvage: Salvage) {
     } else {
       paint_rigging(pen, salvage.rigged, seconds)
       paint_hull(pen)
-      paint_name(pen, scene.wreck.name)
+      paint_name(pen, scene.dive.wreck.name)
     }
   })
 }
 
 fn paint_holds(pen: Pen, scene: Scene) {
-  (loads, needs) = (scene.wreck.load, scene.dive.needs())
+  (loads, needs) = (scene.dive.wreck.load, scene.dive.needs())
   ends = [(bow_hold, loads.bow, needs.bow), (stern_hold, loads.stern, needs.stern)]
   for (index, load, need) in ends {
     hold = scene.dive.sea.pockets[index]

@@ -3,8 +3,8 @@ import browser
 import math { pi, tau }
 import ../rules/space { sea_width, surface_y }
 import ./brush { Pen, at, disc, fade, fill_shape, stroke_shape }
-import ./picture { Scene }
 import ./salvage { Salvage }
+import ./scene { Scene }
 
 const body = "M0 0C-2-4-10-5-17-6C-20-18-34-23-52-23C-80-23-104-10-124-1V5C-100 8-80 17-54 16"
   + "C-36 15-24 9-15 6C-8 5-1 4 0 0Z"
@@ -21,11 +21,11 @@ const half_length = 70.0
 
 // The dolphin points along its aim, and follows a raised boat up to turn somersaults beside it.
 pub fn paint_swimmer(pen: Pen, scene: Scene, salvage: Salvage) {
-  (beak, poses, joy) = (scene.wreck.dolphin, scene.poses, salvage.risen)
+  (beak, poses, joy) = (scene.dive.wreck.dolphin, scene.poses, salvage.risen)
   pitch = poses.pitch + 0.03 * (poses.seconds * 1.3).sin()
-  side = if scene.wreck.mast_x < sea_width / 2 { 1.0 } else { -1.0 }
+  side = if scene.dive.wreck.mast_x < sea_width / 2 { 1.0 } else { -1.0 }
   turn = (max(0.0, poses.seconds_afloat - 2.0) * 1.7).floor_mod(tau)
-  leap_x = F64(scene.wreck.mast_x) + side * (300.0 + 60.0 * turn.cos())
+  leap_x = F64(scene.dive.wreck.mast_x) + side * (300.0 + 60.0 * turn.cos())
   leap_y = F64(surface_y) + 35.0 - 105.0 * turn.sin()
   at(pen, mix(F64(beak.x), leap_x, joy), mix(F64(beak.y), leap_y, joy), () => {
     pen.scale(mix(poses.facing, -side, min(1.0, joy * 5.0)), 1)

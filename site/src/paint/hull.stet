@@ -3,6 +3,7 @@ import browser
 import ../rules/arch { Arch }
 import ./air { trace_ceiling }
 import ./brush { Pen, at, fade, fill_shape, stroke_shape, stroke_with }
+import ./colors { gold }
 
 // Each hold ends 150 from the mast, and air rises freely past that. So only the rudder may reach
 // beyond 158, even when the boat's lean swings her rail out by 3.
@@ -64,7 +65,7 @@ pub fn paint_rigging(pen: Pen, raised: F64, seconds: F64) {
   at(pen, 0.0, 0.0, () => {
     pen.scale(1, -raised)
     fill_shape(pen, "M6-142C60-110 104-64 124-16H6Z", "#fffaf0")
-    fill_shape(pen, "M-7-132C-66-96-112-52-148-12Q-66-26-7-12Z", "#ffd166")
+    fill_shape(pen, "M-7-132C-66-96-112-52-148-12Q-66-26-7-12Z", gold)
     stroke_shape(pen, "M0 0V-160M0-13H128", "#6d3d1f", 6.0)
     pen.translate(3, -154)
     fill_shape(pen, "M0-7Q16 {flutter} 36 {flutter}Q16 3 0 7Z", "#c8483a")

@@ -1,13 +1,15 @@
 // The tags, arrows and brim lines that let a player work a puzzle out.
 import browser
+import ../pocket_words { next_label, tally }
 import ../rules/pocket { Pocket }
 import ../rules/space { Side }
 import ./brush { Pen, at, stroke_shape, stroke_with }
+import ./colors { faint_white, gold, green, white }
 
 const overflow_arrow = "M-2 8C10 10 13 2 13-14M8-9L13-16L18-9"
 
 // `zoom` enlarges a tag, to keep it readable on a small screen.
-pub fn paint_tag(pen: Pen, text: Str, x: Int, y: Int, color: Str, zoom: F64) {
+fn paint_tag(pen: Pen, text: Str, x: Int, y: Int, color: Str, zoom: F64) {
   at(pen, F64(x), F64(y), () => {
     pen.scale(zoom, zoom)
     pen.font = "700 14px system-ui, sans-serif"
@@ -23,13 +25,6 @@ pub fn paint_tag(pen: Pen, text: Str, x: Int, y: Int, color: Str, zoom: F64) {
   })
 }
 
-pub fn tally(pocket: Pocket) -> Text { "{pocket.held} of {pocket.capacity()}" }
-
-pub fn next_label(next: Pocket) -> Text {
-  room = "next room {next.capacity()}"
-  if next.outlet() == :left { "← {room}" } else { "{room} →" }
-}
-
 // Shows how full a pocket is, how far it can fill and where it will overflow.
 pub fn paint_pocket_labels(pen: Pen, pocket: Pocket, zoom: F64) {
   paint_outlet(pen, pocket, pocket.outlet(), 0.8)
@@ -39,7 +34,7 @@ pub fn paint_pocket_labels(pen: Pen, pocket: Pocket, zoom: F64) {
   if capacity == 0 { return }
   if pocket.held < capacity { paint_brim(pen, pocket) }
   crown = pocket.arch.crown
-  color = if pocket.held == capacity { "#7fe0b0" } else { "#eaf9ff" }
+  color = if pocket.held == capacity { green } else { white }
   paint_tag(pen, tally(pocket), crown.x, crown.y - 5, color, zoom)
 }
 
@@ -49,14 +44,14 @@ pub fn paint_next_tag(pen: Pen, next: Pocket, zoom: F64) {
   arch = next.arch
   x = arch.crown.x + if arch.left.y > arch.right.y { -22 } else { 22 }
   y = arch.crown.y - 5 - (21.0 * zoom).to_int_clamped()
-  paint_tag(pen, next_label(next), x, y, "#ffd166", zoom)
+  paint_tag(pen, next_label(next), x, y, gold, zoom)
 }
 
 pub fn paint_hold_tags(pen: Pen, hold: Pocket, load: Int, need: Int, zoom: F64) {
   crown = hold.arch.crown
   middle = (hold.arch.left.x + hold.arch.right.x) / 2
-  paint_tag(pen, "load {load}", middle, crown.y - 5, "#ffd166", zoom)
-  color = if need == 0 { "#7fe0b0" } else { "#eaf9ff" }
+  paint_tag(pen, "load {load}", middle, crown.y - 5, gold, zoom)
+  color = if need == 0 { green } else { white }
   paint_tag(pen, "air {hold.held}", middle, hold.brim() + 12, color, zoom)
 }
 
@@ -64,7 +59,7 @@ fn paint_outlet(pen: Pen, pocket: Pocket, side: Side, opacity: F64) {
   lip = pocket.arch.lip(side)
   at(pen, F64(lip.x), F64(lip.y), () => {
     pen.scale(side.direction, 1)
-    stroke_shape(pen, overflow_arrow, "rgb(234 249 255 / {opacity})", 2.0)
+    stroke_shape(pen, overflow_arrow, faint_white(opacity), 2.0)
   })
 }
 
@@ -77,5 +72,5 @@ fn paint_brim(pen: Pen, pocket: Pocket) {
     pen.line_to(x + 4, brim)
   }
 
-  stroke_with(pen, "rgb(234 249 255 / 0.4)", 1.5)
+  stroke_with(pen, faint_white(0.4), 1.5)
 }

@@ -5,6 +5,7 @@ import ../rules/dive { Dive }
 import ../rules/puff { Puff }
 import ../rules/space { Point }
 import ./brush { Pen, disc, picture_height, picture_width, stroke_with }
+import ./colors { faint_green, green }
 
 const mark_radius = 20.0
 const rim_width = 2.5
@@ -13,7 +14,7 @@ const rim_width = 2.5
 pub fn paint_mark(pen: Pen, dive: Dive, shown: Puff, zoom: F64) {
   landings = shown.landings(dive.wreck.dolphin, dive.sea.pockets)
   trace_discs(pen, landings, mark_radius * zoom)
-  pen.fill_style = "rgb(127 224 176 / 0.3)"
+  pen.fill_style = faint_green(0.3)
   pen.fill()
 
   // Each disc is cut out of the stroke, which leaves one rim around them all.
@@ -25,9 +26,9 @@ pub fn paint_mark(pen: Pen, dive: Dive, shown: Puff, zoom: F64) {
   }
 
   trace_discs(pen, landings, mark_radius * zoom)
-  stroke_with(pen, "#7fe0b0", 2.0 * rim_width * zoom)
+  stroke_with(pen, green, 2.0 * rim_width * zoom)
   pen.restore()
-  for landing in landings { disc(pen, F64(landing.x), F64(landing.y), 3.0, "#7fe0b0") }
+  for landing in landings { disc(pen, F64(landing.x), F64(landing.y), 3.0, green) }
 }
 
 // The rim counts, and so does one more unit, since a pointer's place is rounded.

@@ -1,39 +1,27 @@
 // Puts the whole picture together, from the back to the front.
 import browser
-import ../rules/dive { Dive }
 import ../rules/pocket { Pocket }
-import ../rules/puff { Puff }
-import ../rules/wreck { Wreck, rail_y }
 import ./aim { paint_aim }
 import ./air { paint_bubbles, paint_pool, paint_ripples }
 import ./boat { paint_boat }
-import ./brush { Pen, at }
+import ./brush { Pen }
 import ./current { paint_current }
 import ./distance { paint_distance, paint_perch, paint_support }
 import ./dolphin { paint_swimmer }
-import ./labels { paint_hold_tags, paint_next_tag, paint_pocket_labels }
+import ./labels { paint_next_tag, paint_pocket_labels }
 import ./mark { paint_mark }
 import ./plants { paint_kelp, paint_ledge_life, paint_seabed_life }
-import ./poses { PocketPose, Poses }
+import ./poses { PocketPose }
 import ./pufferfish { paint_pufferfish }
 import ./rock { paint_ledge }
 import ./salvage { Salvage }
+import ./scene { Scene }
 import ./shell { paint_shell }
 import ./sky { paint_sky }
 import ./water { paint_seabed, paint_shallows, paint_water }
 
 // The view follows a rising boat this far up, to make room for its sail.
 const view_rise = 170.0
-
-pub data Scene {
-  wreck: read Wreck,
-  dive: read Dive,
-  puff: Puff,
-  marked: Puff?,
-  poses: read Poses,
-  // How much the tags and the mark are enlarged, for a small screen.
-  overlay_zoom: F64,
-}
 
 pub fn paint_picture(pen: Pen, scene: Scene) {
   (dive, poses) = (scene.dive, scene.poses)
@@ -59,7 +47,7 @@ pub fn paint_picture(pen: Pen, scene: Scene) {
 }
 
 fn paint_backdrop(pen: Pen, scene: Scene) {
-  (wreck, seconds) = (scene.wreck, scene.poses.seconds)
+  (wreck, seconds) = (scene.dive.wreck, scene.poses.seconds)
   paint_sky(pen, seconds)
   paint_water(pen, seconds)
   paint_distance(pen, wreck.mast_x + wreck.dolphin.x, seconds)

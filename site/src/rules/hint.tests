@@ -1,5 +1,5 @@
 import random
-import ./helpers { play, played, puff_at }
+import ./helpers { play, played }
 import ./wreck { Wreck }
 import ./wrecks { wrecks }
 
