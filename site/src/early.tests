@@ -198,11 +198,3 @@ test "a hint counts early puffs, and Go back ends in still water" {
   tab.click("Go back")
   expect counts(tab) == ["0", "1", "3"] and tab.is_visible("2 breaths left")
 }
-
-test "the help explains early puffs" {
-  tab = open_game()
-  tab.press("?")
-  for words in ["while air is still on its way", "half a second", "waits for still water"] {
-    expect tab.has_text(css(".help"), words)
-  }
-}

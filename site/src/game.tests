@@ -7,6 +7,18 @@ import ./helpers {
 
 with test_tabs
 
+test "Undo takes back one breath at a time, even one that's still rising" {
+  tab = open_game()
+  puff(tab, 370, 580, 3)
+  click_sea(tab, 250, 580)
+  wait(1s)
+  tab.click("Undo")
+  wait(5s)
+  expect counts(tab) == ["0", "4", "0"] and tab.is_visible("4 breaths left")
+  tab.click("Undo")
+  expect holds(tab) == ["0", "0"] and tab.is_disabled("Undo")
+}
+
 test "starting over is one step, and the dive that comes back can be undone in turn" {
   tab = open_game()
   expect tab.is_disabled("Start over")

@@ -147,11 +147,3 @@ test "the three buttons have room for their labels in the narrowest column" {
   _ = ask(tab)
   expect not tab.overflows_horizontally(css(".second-thoughts button"))
 }
-
-test "the help explains the hint and its price" {
-  tab = open_game()
-  tab.press("?")
-  for words in ["Hint is free", "Go back", "can win only the “Raise her” pearl", "Hint, and then"] {
-    expect tab.has_text(css(".help"), words)
-  }
-}

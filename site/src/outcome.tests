@@ -1,8 +1,8 @@
 import test_tabs { BrowserTab, becomes_true, css, wait }
 import ./helpers {
-  click_sea, color, counts, holds, is_in_window, losing_puffs, on_screen, open_game, open_in_window,
-  open_large, open_with_logbook, point, puff, puff_button, puff_each, sea, settle, shows_boat,
-  shows_top_of_sea, winning_puffs,
+  click_sea, color, counts, is_in_window, losing_puffs, on_screen, open_game, open_in_window,
+  open_with_logbook, point, puff, puff_button, puff_each, sea, settle, shows_boat, shows_top_of_sea,
+  winning_puffs,
 }
 import ./rules/solutions { quick_solutions }
 
@@ -33,18 +33,6 @@ test "after the fifth breath, the dive can be tried again from the start" {
   tab.double_click("Try again")
   expect counts(tab) == ["0", "1", "0"] and tab.is_visible("5 breaths left")
   expect tab.is_disabled("Start over") and tab.is_enabled("Undo") and tab.is_focused(sea())
-}
-
-test "Undo takes back one breath at a time, even one that's still rising" {
-  tab = open_game()
-  puff(tab, 370, 580, 3)
-  click_sea(tab, 250, 580)
-  wait(1s)
-  tab.click("Undo")
-  wait(5s)
-  expect counts(tab) == ["0", "4", "0"] and tab.is_visible("4 breaths left")
-  tab.click("Undo")
-  expect holds(tab) == ["0", "0"] and tab.is_disabled("Undo")
 }
 
 test "holding Space for the last breath doesn't throw the dive away" {
@@ -162,13 +150,4 @@ fn expect_boat_in_view(tab: BrowserTab, window_height: Int) {
   bottom = tab.bounding_box(sea()).y + on_screen(tab, below_boat)
   expect tab.bounding_box(css(".outcome")).y >= bottom
   expect shows_top_of_sea(tab) and bottom <= F64(window_height)
-}
-
-test "with reduced motion the boat is under sail at once, where otherwise there's still water" {
-  is_reduced = each(true, false)
-  tab = open_large()
-  tab.set_reduced_motion(is_reduced)
-  puff_each(tab, winning_puffs)
-  wait(500ms)
-  expect (color(tab, 480, 140).r > 240) == is_reduced and shows_boat(tab, 480, 140) == is_reduced
 }

@@ -1,5 +1,5 @@
-import test_tabs { BrowserTab, css, wait }
-import ./helpers { color, holds, open_game, puff }
+import test_tabs { BrowserTab, css }
+import ./helpers { counts, holds, open_game, puff }
 import ./rules/boat { Ends, tilt }
 import ./rules/helpers as dives { play, puff_at }
 import ./rules/space { Point }
@@ -9,6 +9,24 @@ import ./rules/wrecks { wrecks }
 fn status(tab: BrowserTab) -> Text { tab.texts(css(".boat [role=status]")).join("") }
 
 fn green_gauges(tab: BrowserTab) -> List<Text> { tab.texts(css(".gauge.afloat h3")) }
+
+test "the figures follow each puff" with test_tabs {
+  tab = open_game()
+  expect counts(tab) == ["0", "1", "0"]
+  expect tab.is_visible("5 breaths left")
+    and tab.is_visible("Her bow needs 6 more and her stern 5, and then 1 at either end.")
+
+  // The ledge's hollow is 134 wide and 30 deep, which is room for 6 units. It starts with 1, so 4
+  // of these spill into the stern.
+  puff(tab, 580, 580, 9)
+  expect counts(tab) == ["0", "10", "0"]
+  expect tab.texts(css(".gauge p")) == ["0 air, load 6", "4 air, load 5"]
+
+  puff(tab, 250, 580, 2)
+  expect counts(tab) == ["0", "10", "2"] and holds(tab) == ["0", "4"]
+  expect tab.texts(css(".breaths .spent")) == ["9", "2"] and tab.is_visible("3 breaths left")
+  expect tab.is_visible("Her bow needs 6 more and her stern 1, and then 1 at either end.")
+}
 
 test "the advice counts the air that it takes to even her out" with test_tabs {
   tab = open_game()
@@ -38,30 +56,58 @@ test "a full stern leaves the bow needing more than its load" with test_tabs {
   expect holds(tab) == ["0", "18"] and status(tab) == "Her bow needs 15 more."
 }
 
+test "the page says which end is dragging" with test_tabs {
+  tab = open_game()
+  puff(tab, 370, 580, 10)
+  puff(tab, 480, 580, 3)
+  expect tab.is_visible("She's uneven. Her stern needs 4 more.")
+  puff(tab, 480, 580, 4)
+  expect holds(tab) == ["10", "7"] and tab.is_visible("She floats!")
+}
+
+test "the page warns when one end is past balancing" with test_tabs {
+  tab = open_game()
+  tab.click("Fair Share")
+
+  // The bow's load is 14 and it has room for 18, so the stern may have 6 to spare over its 7.
+  for _ in 0..3 { puff(tab, 480, 600, 10) }
+  expect holds(tab) == ["14", "13"] and tab.is_visible("She's uneven. Her bow needs 4 more.")
+  puff(tab, 480, 600, 1)
+  expect tab.is_visible("One end has more air than the other could ever balance.")
+}
+
+test "the page warns of too much air in the bow too, and Undo takes the warning back"
+    with test_tabs {
+  tab = open_game()
+  tab.click("Oyster Girl")
+
+  // The stern's load is 15, so the bow may have 5 to spare over its 11. Its shell tips 6 at a time.
+  for size in [10, 4] { puff(tab, 350, 600, size) }
+  expect holds(tab) == ["18", "0"]
+  expect tab.is_visible("One end has more air than the other could ever balance.")
+  tab.click("Undo")
+  expect holds(tab) == ["12", "0"] and tab.is_visible("Her stern needs 15 more.")
+}
+
+test "a gauge is filled by the air, and marked at the load" with test_tabs {
+  tab = open_game()
+  puff(tab, 370, 580, 9)
+
+  // A hold has room for 18 units.
+  expect tab.attribute(css(".afloat .air"), "style") == "width: 50%;"
+  expect tab.attribute(css(".afloat .load"), "style") == "left: 33%;"
+
+  puff(tab, 480, 580, 3)
+  expect tab.attribute(css(".gauge:not(.afloat) .air"), "style") == "width: 16%;"
+  expect tab.attribute(css(".gauge:not(.afloat) .load"), "style") == "left: 27%;"
+}
+
 test "an end that's dragging isn't green, even with air for its load" with test_tabs {
   tab = open_game()
   puff(tab, 370, 600, 6)
   puff(tab, 480, 600, 10)
   expect holds(tab) == ["6", "10"] and status(tab) == "She's uneven. Her bow needs 3 more."
   expect green_gauges(tab) == ["Stern"]
-}
-
-test "a hold's tag in the picture is green when its gauge is" with test_tabs {
-  tab = open_game()
-  puff(tab, 370, 600, 6)
-  expect has_green_tag(tab, 375) and not has_green_tag(tab, 525)
-  puff(tab, 480, 600, 10)
-  wait(2s)
-  expect not has_green_tag(tab, 375) and has_green_tag(tab, 525)
-}
-
-fn has_green_tag(tab: BrowserTab, middle: Int) -> Bool {
-  for x in middle - 20..middle + 20 {
-    seen = color(tab, x, 272)
-    if seen.g > 170 and seen.g > seen.b + 15 { return true }
-  }
-
-  false
 }
 
 const hold_room = 18

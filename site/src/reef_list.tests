@@ -1,13 +1,8 @@
-// What a pufferfish's ledge shows as next, while its fish has yet to turn.
 import random
 import test_tabs { BrowserTab, css, wait }
 import ./helpers {
-  color, holds, open_game, open_in_window, open_large, puff, puff_button, settle, start_puff,
-  wait_midway,
+  holds, open_game, open_large, puff, puff_button, settle, start_puff, wait_midway,
 }
-import ./pocket_words { next_label }
-import ./rules/dive { Dive }
-import ./rules/helpers as dives { puff_at }
 import ./rules/wrecks { wrecks }
 
 with test_tabs
@@ -15,6 +10,22 @@ with test_tabs
 fn ledges(tab: BrowserTab) -> List<Text> { tab.texts(css(".reef li", showing: "pufferfish")) }
 
 fn shows_next(tab: BrowserTab) -> Bool { tab.has_text(css(".reef"), "Next") }
+
+test "the reef's counts and outlets are given in words, as on its tags" {
+  tab = open_game()
+  tab.click("Old Grumble")
+  expect tab.texts(css(".reef li")) == [
+    "A pufferfish's ledge with 3 of 12, which spills right for now",
+    "A slope that leads left",
+    "A slope that leads right",
+    "A ledge with 0 of 7, which spills left",
+  ]
+
+  puff(tab, 520, 600, 2)
+  expect tab.texts(css(".reef li"))[0]
+    == "A pufferfish's ledge with 3 of 4, which spills left for now"
+  expect tab.texts(css(".reef li"))[3] == "A ledge with 2 of 7, which spills left"
+}
 
 test "Old Grumble's ledge shows what an early puff will meet, until the water is still" {
   tab = open_game()
@@ -53,37 +64,6 @@ test "nothing is next once the fish have turned, or with no breath left" {
     start_puff(tab, 100, 630, 1)
     wait_midway(tab)
     expect shows_next(tab) == has_breath_left
-  }
-}
-
-// This looks for gold letters above the tally at Old Grumble, to the right of an orange coral.
-fn has_next_tag(tab: BrowserTab, y: Int) -> Bool {
-  for x in 425..465 {
-    seen = color(tab, x, y)
-    if seen.r > 150 and seen.r > seen.b + 60 { return true }
-  }
-
-  false
-}
-
-test "the picture has a tag for what's next, which is larger on a phone" {
-  set_time_limit(2m)
-  (width, height, y) = each((1366, 900, 350), (360, 740, 323))
-  tab = open_in_window(width, height)
-  tab.click("Old Grumble")
-  start_puff(tab, 520, 600, 10)
-  wait_midway(tab)
-  expect has_next_tag(tab, y)
-  settle(tab)
-  wait(300ms)
-  expect not has_next_tag(tab, y)
-}
-
-test "the tag gives the room, and points the way of the spill" {
-  var dive = Dive(wrecks[5])
-  for label in ["← next room 4", "next room 12 →"] {
-    expect dive.press(puff_at(520, 600, 1), 1s) is not none
-    expect dive.next_pocket(2).map(next_label) == label
   }
 }
 

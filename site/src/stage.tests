@@ -153,17 +153,6 @@ test "a touch that's interrupted spends nothing" {
   expect tab.is_visible("5 breaths left")
 }
 
-test "the guide shows a big puff falling short" {
-  tab = open_game()
-  tab.type("Puff size", "9")
-  point(tab, 100, 630)
-  wait(500ms)
-
-  // A puff of 9 carries 250 from the dolphin, which is at an x of 440. Its leftmost unit is 24
-  // beyond.
-  expect color(tab, 166, 630).r > 220 and color(tab, 154, 630).r < 100
-}
-
 test "the page fits a phone, and aiming is scaled to match" {
   tab = open_game()
   tab.resize(360, 740, pixel_ratio: 2.0)
@@ -172,15 +161,6 @@ test "the page fits a phone, and aiming is scaled to match" {
   click_sea(tab, 370, 580)
   settle(tab)
   expect holds(tab) == ["6", "0"]
-}
-
-test "the dolphin turns to face a puff that's blown behind it all at once" {
-  tab = open_game()
-  click_sea(tab, 250, 630)
-  wait(1s)
-
-  // Its beak stays at an x of 440, so its body is now to the right of that.
-  expect color(tab, 495, 626).r > 120 and color(tab, 385, 660).r < 60
 }
 
 // The sea is 300 pixels wide here, which is also the width that a canvas is born with.

@@ -1,5 +1,5 @@
 import test_tabs { BrowserTab, becomes_true, css, wait }
-import ../helpers { color, open_game, start_puff }
+import ../helpers { color, holds, open_game, puff, shows_air, start_puff }
 import ../rules/wreck { rail_y }
 import ../rules/wrecks { wrecks }
 
@@ -103,4 +103,14 @@ test "at Domino the lowest shell is seen to tip, and stays over its air" with te
   expect not shows_shell(tab, 686, 484)
   wait(1s)
   expect shows_shell(tab, 652, 539)
+}
+
+test "a shell gives the boat nothing until it tips" with test_tabs {
+  tab = open_game()
+  tab.click("Oyster Girl")
+  puff(tab, 500, 600, 5)
+  expect holds(tab) == ["0", "0"] and shows_air(tab, 500, 455)
+  puff(tab, 500, 600, 1)
+  wait(1s)
+  expect holds(tab) == ["0", "8"] and not shows_air(tab, 500, 455)
 }
