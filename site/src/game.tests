@@ -1,11 +1,95 @@
 import random
 import test_tabs { BrowserTab, css, wait }
 import ./helpers {
-  answer, click_sea, counts, holds, is_helped, open_game, open_large, puff, puff_button, sea,
-  settle, start_puff,
+  aim_by_finger, answer, be_shown, click_sea, counts, hint_words, holds, is_helped, open_game,
+  open_large, pearls_on_card, puff, puff_button, puff_each, puff_early, sea, settle, start_puff,
+  wait_midway, winning_puffs,
 }
+import ./rules/solutions { quick_solutions }
 
 with test_tabs
+
+test "an early click puffs, and can win every pearl" {
+  tab = open_game()
+  start_puff(tab, 370, 600, 7)
+  puff_early(tab, 480, 600, 5)
+  wait(500ms)
+  expect tab.is_visible("3 breaths left")
+  settle(tab)
+  expect holds(tab) == ["7", "5"] and tab.is_visible("She floats!")
+  expect tab.count(css(".chart .won")) == 3
+}
+
+test "after five early puffs a press does nothing, and the card waits for the last air" {
+  set_time_limit(2m)
+  tab = open_game()
+  key = each("space", "enter")
+  tab.type("Puff size", "1")
+  aim_by_finger(tab, 370, 600)
+  tab.focus(sea())
+  for _ in 0..5 {
+    expect tab.is_enabled("Puff 1 unit")
+    tab.press(key)
+    wait_midway(tab)
+  }
+
+  expect tab.is_disabled("Puff 1 unit")
+  tab.press(key)
+  click_sea(tab, 370, 600)
+  expect counts(tab) == ["1", "5", "0"] and not tab.is_visible("Out of breath")
+  settle(tab)
+  expect holds(tab) == ["5", "0"] and tab.is_visible("Out of breath")
+}
+
+test "starting over straight after an early puff leaves nothing to come" {
+  tab = open_game()
+  start_puff(tab, 370, 600, 3)
+  puff_early(tab, 480, 600, 2)
+  tab.press("r")
+  wait(10s)
+  expect holds(tab) == ["0", "0"] and counts(tab) == ["0", "1", "0"]
+  expect tab.is_visible("5 breaths left")
+}
+
+test "if the earlier air raises her, an early press spends nothing and the pearls are kept" {
+  tab = open_game()
+  start_puff(tab, 370, 600, 7)
+  puff_early(tab, 480, 600, 5)
+  puff_early(tab, 480, 600, 10)
+  wait(1s)
+  expect holds(tab) == ["7", "5"] and tab.is_visible("You used 2 breaths and 12 units of air.")
+  tab.click("Undo")
+  expect holds(tab) == ["7", "0"] and tab.is_visible("4 breaths left")
+  tab.reload()
+  expect tab.count(css(".chart .won")) == 3
+}
+
+test "every wreck's solution works when it's blown early, pufferfish and all" {
+  set_time_limit(3m)
+  index = each(0..wrecks.size)
+  tab = open_game()
+  tab.click(wrecks[index].name)
+  for breath, (x, y, size) in quick_solutions[index] {
+    if breath == 0 { start_puff(tab, x, y, size) } else { puff_early(tab, x, y, size) }
+  }
+
+  settle(tab)
+  expect tab.is_visible("She floats!")
+  expect tab.texts(css(".breaths .spent")) == quick_solutions[index].map(((_, _, size)) => "{size}")
+}
+
+test "an early puff is one step for Undo" {
+  tab = open_game()
+  tab.click("Fair Share")
+  start_puff(tab, 400, 550, 9)
+  puff_early(tab, 480, 520, 10)
+  settle(tab)
+  expect holds(tab) == ["9", "3"]
+  tab.click("Undo")
+  expect holds(tab) == ["5", "0"] and counts(tab)[0] == "0" and tab.is_visible("4 breaths left")
+  tab.click("Undo")
+  expect holds(tab) == ["0", "0"] and tab.is_visible("5 breaths left") and tab.is_disabled("Undo")
+}
 
 test "Undo takes back one breath at a time, even one that's still rising" {
   tab = open_game()
@@ -100,6 +184,49 @@ test "a winning puff that's brought back earns its pearls only when it lands" {
   expect tab.count(css(".chart .won")) == 3
 }
 
+test "Undo brings back whose turn it is between level lips" {
+  tab = open_large()
+  tab.click("Fair Share")
+  puff(tab, 480, 600, 4)
+  for _ in 0..2 {
+    expect holds(tab) == ["1", "0"]
+    expect tab.texts(css(".reef li"))[0] == "A ledge with 8 of 8, which spills right"
+    puff(tab, 480, 600, 1)
+    expect holds(tab) == ["1", "1"]
+    expect tab.texts(css(".reef li"))[0] == "A ledge with 8 of 8, which spills left"
+    tab.click("Undo")
+  }
+}
+
+test "starting over ends the help and is a step, but undoing a breath doesn't end it" {
+  set_time_limit(2m)
+  tab = open_game()
+  be_shown(tab)
+  expect is_helped(tab) and tab.is_disabled("Undo")
+  tab.click("Start over")
+  expect not is_helped(tab) and tab.is_disabled("Start over")
+  tab.click("Undo")
+  expect is_helped(tab) and hint_words(tab) == ""
+  puff(tab, 370, 600, 7)
+  tab.click("Undo")
+  expect is_helped(tab)
+  puff_each(tab, winning_puffs)
+  expect pearls_on_card(tab) == ["Raise her"]
+}
+
+test "help stays with its own dive, back to before it was given and no further" {
+  set_time_limit(2m)
+  tab = open_game()
+  puff(tab, 370, 600, 2)
+  tab.click("Start over")
+  puff(tab, 370, 600, 7)
+  be_shown(tab)
+  tab.click("Undo")
+  expect holds(tab) == ["0", "0"] and is_helped(tab)
+  tab.click("Undo")
+  expect holds(tab) == ["2", "0"] and not is_helped(tab)
+}
+
 test "the history keeps the first dive, however many follow it" {
   var steps = new_history(), current = Dive(wrecks[1])
   for _ in 0..5000 { steps.record(replace(edit current, Dive(wrecks[0]))) }
@@ -186,18 +313,4 @@ fn puff_early_and_undo(tab: BrowserTab, x: Int) -> Bool {
 fn breaths_to_take_back(words: Str) -> Int {
   (_, some(rest)) = words.cut_text("Take back ") else return 0
   rest.cut(' ').0.to_int() else panic("a number comes next")
-}
-
-test "Undo brings back whose turn it is between level lips" {
-  tab = open_large()
-  tab.click("Fair Share")
-  puff(tab, 480, 600, 4)
-  for _ in 0..2 {
-    expect holds(tab) == ["1", "0"]
-    expect tab.texts(css(".reef li"))[0] == "A ledge with 8 of 8, which spills right"
-    puff(tab, 480, 600, 1)
-    expect holds(tab) == ["1", "1"]
-    expect tab.texts(css(".reef li"))[0] == "A ledge with 8 of 8, which spills left"
-    tab.click("Undo")
-  }
 }

@@ -185,3 +185,18 @@ pub fn ask(tab: BrowserTab) -> Text {
   tab.click("Hint")
   answer(tab)
 }
+
+pub fn tab_to_undo(tab: BrowserTab) {
+  for _ in 0..3 { tab.press("tab") }
+  expect tab.is_focused("Undo")
+}
+
+pub fn be_shown(tab: BrowserTab) {
+  _ = ask(tab)
+  tab.click("Show me")
+}
+
+pub fn pearls_on_card(tab: BrowserTab) -> List<Text> {
+  wait(1s)
+  tab.texts(css(".outcome li.won"))
+}

@@ -3,15 +3,11 @@ import random
 import test_tabs { BrowserTab, css, wait }
 import ./helpers {
   Spot, ask, click_sea, hold_key, holds, losing_puffs, middle_of, on_screen, open_in_window,
-  open_large, press_at, puff, puff_each, scroll_to, sea, settle, start_puff, winning_puffs,
+  open_large, press_at, puff, puff_each, scroll_to, sea, settle, start_puff, tab_to_undo,
+  winning_puffs,
 }
 
 with test_tabs
-
-fn tab_to_undo(tab: BrowserTab) {
-  for _ in 0..3 { tab.press("tab") }
-  expect tab.is_focused("Undo")
-}
 
 test "a second press of Show me doesn't change the size, though the page has scrolled" {
   set_time_limit(2m)
@@ -224,26 +220,6 @@ test "where a card has just been, a tap leaves the aim, and a drag moves it" {
   tab.tap("Puff 1 unit")
   settle(tab)
   expect holds(tab) == if is_drag { ["0", "1"] } else { ["1", "0"] }
-}
-
-test "Undo keeps the keys only if it's pressed by them, and only while it has a step left" {
-  set_time_limit(2m)
-  tab = open_large()
-  for _ in 0..2 { puff(tab, 370, 600, 3) }
-  tab_to_undo(tab)
-  way = each("enter", "space", "u", "click", "tap")
-  for has_step_left in [true, false] {
-    match way {
-      "click" | "tap" => press_at(tab, middle_of(tab, "Undo"), way == "tap")
-      key => tab.press(key)
-    }
-
-    expect tab.is_focused(if has_step_left and way is "enter" | "space" { "Undo" } else { sea() })
-  }
-
-  // The button is disabled now.
-  if way == "click" { press_at(tab, middle_of(tab, "Undo"), false) }
-  expect tab.is_focused(sea())
 }
 
 test "a card that Undo brings back takes the keys, and a repeat doesn't press it" {

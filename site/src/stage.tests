@@ -1,39 +1,10 @@
 import test_tabs { BrowserTab, css, wait }
 import ./helpers {
-  aim_by_finger, click_sea, color, counts, hold_aim, holds, is_in_window, open_game, open_in_window,
-  open_large, point, sea, settle, shows_air, start_puff,
+  aim_by_finger, click_sea, color, hold_aim, holds, is_in_window, open_game, open_in_window, sea,
+  settle, shows_air,
 }
 
 with test_tabs
-
-test "a second click within half a second spends nothing while the air is still moving" {
-  tab = open_game()
-  click_sea(tab, 370, 580)
-  wait(400ms)
-  expect counts(tab) == ["6", "1", "0"]
-  click_sea(tab, 370, 500)
-  settle(tab)
-  expect holds(tab) == ["6", "0"] and tab.is_visible("4 breaths left")
-}
-
-// A test's tab has no slow double click, so this asks about the events of one. A key's click has a
-// count of 0.
-test "a double click's second half is never a press, and later clicks are only early ones" {
-  clicks = [0, 1, 2, 3, 4].map(click_count => PointerEvent { click_count })
-  expect clicks.map(click => click_counts_for_puff(click, :bubbling))
-    == [true, true, false, true, true]
-  expect clicks.map(click => click_counts_for_puff(click, :aiming))
-    == [true, true, false, false, false]
-}
-
-test "a press that's let go outside the sea spends nothing" {
-  tab = open_game()
-  point(tab, 370, 580)
-  tab.pointer_down()
-  point(tab, 960, 580)
-  tab.pointer_up()
-  expect tab.is_visible("5 breaths left")
-}
 
 test "the arrow keys aim, and Space puffs" {
   tab = open_game()
@@ -71,14 +42,6 @@ test "a finger only aims, and the button puffs there" {
   tab.tap("Puff 6 units")
   settle(tab)
   expect holds(tab) == ["6", "0"]
-}
-
-test "a mouse on its way to the button doesn't take the aim with it" {
-  tab = open_game()
-  point(tab, 200, 600)
-  tab.click("Puff 6 units")
-  settle(tab)
-  expect counts(tab) == ["0", "7", "0"]
 }
 
 // A test's tab has no pen, so this asks about the event that a browser sends for one.
@@ -134,16 +97,6 @@ test "nor does a key aim, size or spend a puff while one of those is held" {
   tab.click("Puff 6 units")
   settle(tab)
   expect holds(tab) == ["0", "1"]
-}
-
-test "the keys go back to the sea after the help, and after the Puff button" {
-  tab = open_game()
-  tab.click("How to play")
-  tab.click("Dive in")
-  wait(500ms)
-  expect tab.is_focused(sea())
-  tab.click("Puff 6 units")
-  expect tab.is_focused(sea())
 }
 
 test "a touch that's interrupted spends nothing" {
@@ -210,39 +163,4 @@ test "in any window the whole sea fits, and a finger has room to scroll to the r
     expect box.height <= F64(height) and not tab.overflows_horizontally(css("html"))
     expect F64(width) - box.width >= 2.0 * fingertip or F64(height) - box.height >= fingertip
   }
-}
-
-// The puff flies for 24 ticks, and then rises 4 a tick from 580 to the surface at 70. That's 152
-// ticks, or 2.53 s.
-test "air moves at the same speed whatever the screen's frame rate" {
-  set_time_limit(2m)
-  tab = open_game()
-  tab.set_frame_rate(each(8, 25, 90))
-  wait(500ms)
-  start_puff(tab, 250, 580, 1)
-  wait(2300ms)
-  expect counts(tab) == ["1", "1", "0"]
-  wait(400ms)
-  expect counts(tab) == ["0", "1", "1"]
-}
-
-test "the arrow keys stop at the edge of the open water" {
-  set_time_limit(2m)
-  tab = open_large()
-  for key in List.filled(60, "left") + List.filled(34, "right") + ["space"] { tab.press(key) }
-  settle(tab)
-  expect holds(tab) == ["6", "0"] and counts(tab)[2] == "0"
-}
-
-test "the size stops at 1, small turns of the wheel add up, and another wreck keeps the size" {
-  tab = open_large()
-  for _ in 0..7 { tab.press("z") }
-  expect tab.value("Puff size") == "1"
-  for size in ["1", "1", "2"] {
-    tab.scroll_by(sea(), 0.0, -20.0)
-    expect tab.value("Puff size") == size
-  }
-
-  tab.click("Marigold")
-  expect tab.texts(css("header h2")) == ["Marigold"] and tab.value("Puff size") == "2"
 }

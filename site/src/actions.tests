@@ -1,9 +1,8 @@
-// Puff, Undo and Start over leave the page where it is.
 import random
 import test_tabs { css, wait }
 import ./helpers {
-  ask, holds, is_in_window, losing_puffs, middle_of, open_in_window, press_at, puff, puff_each,
-  scroll_to, scrolled, sea, shows_top_of_sea,
+  ask, holds, is_in_window, losing_puffs, middle_of, open_game, open_in_window, open_large,
+  press_at, puff, puff_each, scroll_to, scrolled, sea, shows_top_of_sea, tab_to_undo,
 }
 import ./rules/wrecks { wrecks }
 
@@ -89,4 +88,41 @@ test "closing the help by Escape brings the sea into view, and gives it the keys
   expect shows_top_of_sea(tab) and box.y + box.height <= 664.0 and tab.is_focused(sea())
   tab.press("space")
   expect tab.is_visible("4 breaths left")
+}
+
+test "the keys go back to the sea after the help, and after the Puff button" {
+  tab = open_game()
+  tab.click("How to play")
+  tab.click("Dive in")
+  wait(500ms)
+  expect tab.is_focused(sea())
+  tab.click("Puff 6 units")
+  expect tab.is_focused(sea())
+}
+
+test "Space still puffs after a click on Hint" {
+  tab = open_game()
+  expect ask(tab) == "She can be raised in 2 more breaths."
+  tab.press("space")
+  expect tab.is_visible("4 breaths left")
+}
+
+test "Undo keeps the keys only if it's pressed by them, and only while it has a step left" {
+  set_time_limit(2m)
+  tab = open_large()
+  for _ in 0..2 { puff(tab, 370, 600, 3) }
+  tab_to_undo(tab)
+  way = each("enter", "space", "u", "click", "tap")
+  for has_step_left in [true, false] {
+    match way {
+      "click" | "tap" => press_at(tab, middle_of(tab, "Undo"), way == "tap")
+      key => tab.press(key)
+    }
+
+    expect tab.is_focused(if has_step_left and way is "enter" | "space" { "Undo" } else { sea() })
+  }
+
+  // The button is disabled now.
+  if way == "click" { press_at(tab, middle_of(tab, "Undo"), false) }
+  expect tab.is_focused(sea())
 }
