@@ -8,7 +8,7 @@ fn expect_hint_in_view(tab: BrowserTab, button: Str) {
 }
 
 // The mark can be anywhere in the sea.
-test "in a window of 320 by 568, the button, its words and the whole sea are in view together" {
+test "in a window of 320 by 568, Hint, its words and the whole sea are in view together" {
   set_time_limit(3m)
   tab = open_in_window(320, 568)
   tab.click("Old Grumble")
@@ -24,7 +24,7 @@ test "in a window of 320 by 568, the button, its words and the whole sea are in 
   expect shows_top_of_sea(tab)
 }
 
-test "so are the longest words, under the Out of breath card, and they move nothing" {
+test "on a phone, the longest hint shows under the Out of breath card, and moves nothing" {
   set_time_limit(2m)
   tab = open_in_window(320, 568)
   for _ in 0..5 { puff(tab, 285, 560, 1) }
@@ -35,7 +35,7 @@ test "so are the longest words, under the Out of breath card, and they move noth
   expect tab.bounding_box(css(".controls")).height == height
 }
 
-test "the three buttons have room for their labels in the narrowest column" {
+test "Undo, Start over and Hint have room for their labels in the narrowest column" {
   tab = open_in_window(667, 375)
   _ = ask(tab)
   expect not tab.overflows_horizontally(css(".second-thoughts button"))

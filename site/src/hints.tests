@@ -7,7 +7,7 @@ import ./helpers {
 
 with test_tabs
 
-test "asking is free, and only works in still water while the boat is down" {
+test "a hint is free, and only works in still water while the boat is down" {
   set_time_limit(2m)
   tab = open_game()
   puff(tab, 370, 600, 7)
@@ -58,7 +58,7 @@ test "H works when the dolphin is out of breath" {
   expect ask(tab) == "The dolphin can see no way from here. Take back 2 breaths."
 }
 
-test "an answer for another wreck never appears" {
+test "a hint for another wreck never appears" {
   set_time_limit(2m)
   tab = open_game()
   tab.click("Grand Duchess")

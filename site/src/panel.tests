@@ -76,8 +76,7 @@ test "the page warns when one end is past balancing" with test_tabs {
   expect tab.is_visible("One end has more air than the other could ever balance.")
 }
 
-test "the page warns of too much air in the bow too, and Undo takes the warning back"
-    with test_tabs {
+test "the page warns of too much air in the bow, until it's undone" with test_tabs {
   tab = open_game()
   tab.click("Oyster Girl")
 

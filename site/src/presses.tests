@@ -65,7 +65,7 @@ test "a double click, a double tap or a held key spends one breath, in still wat
   expect tab.is_visible(if is_early { "3 breaths left" } else { "4 breaths left" })
 }
 
-test "the half second runs from the press that puffed, whichever control is pressed next" {
+test "the half second between puffs runs from the press that puffed, whichever control is next" {
   tab = open_game()
   start_puff(tab, 370, 600, 1)
   wait(450ms)
@@ -84,7 +84,7 @@ test "in still water a press puffs, however soon it follows the last" {
   expect tab.is_visible("4 breaths left")
 }
 
-test "no double press or held key reaches the second step" {
+test "no double press or held key reaches a hint's second step" {
   set_time_limit(3m)
   tab = open_game()
   for _ in 0..4 { puff(tab, 285, 560, 1) }

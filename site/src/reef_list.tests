@@ -40,7 +40,7 @@ test "Old Grumble's ledge shows what an early puff will meet, until the water is
   expect ledges(tab) == ["A pufferfish's ledge with 3 of 4, which spills left for now"]
 }
 
-test "the Twin Sisters each show their own" {
+test "each of the Twin Sisters' ledges shows what an early puff will meet there" {
   tab = open_game()
   tab.click("Twin Sisters")
   start_puff(tab, 330, 630, 10)
@@ -51,7 +51,7 @@ test "the Twin Sisters each show their own" {
   ]
 }
 
-test "nothing is next once the fish have turned, or with no breath left" {
+test "no ledge shows a next once the fish have turned, or with no breath left" {
   set_time_limit(2m)
   tab = open_game()
   tab.click("Twin Sisters")

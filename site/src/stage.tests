@@ -45,7 +45,7 @@ test "a finger only aims, and the button puffs there" {
 }
 
 // A test's tab has no pen, so this asks about the event that a browser sends for one.
-test "nor does a pen that's been lifted off the glass" {
+test "a pen that's been lifted off the glass doesn't drag the aim" {
   expect not drags_aim(PointerEvent { pen: true, pressure: 0.0 })
 }
 
@@ -87,7 +87,7 @@ test "the wheel sizes the puff unless one of the browser's own keys is held" (
   expect sizes_puff(wheel) == not [ctrl, alt, meta].has(true)
 }
 
-test "nor does a key aim, size or spend a puff while one of those is held" {
+test "no key aims, sizes or spends a puff while Ctrl, Alt or Meta is held" {
   tab = open_game()
   held = each("ctrl", "alt", "meta")
   for key in List.filled(5, "left") + ["x", "space", "enter"] { tab.press("{held}+{key}") }

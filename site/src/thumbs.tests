@@ -66,7 +66,7 @@ test "a thumb that slides off Puff or is interrupted blows nothing, and a double
   expect tab.is_visible(if way == "taps twice" { "4 breaths left" } else { "5 breaths left" })
 }
 
-test "the other thumb's repeats keep to their button too, though the page has scrolled" {
+test "a second thumb's repeats keep to their button, though the page has scrolled" {
   set_time_limit(2m)
   tab = open_in_window(844, 390)
   _ = ask(tab)

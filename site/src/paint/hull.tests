@@ -24,7 +24,7 @@ test "at every wreck, each end of the hull is within 8 units of its hold's lip" 
   }
 }
 
-test "and it still is when she leans as far as she can, either way" {
+test "the hull ends within 8 units of its holds when she leans as far as she can, either way" {
   tab = open_game()
   puff(tab, each(370, 480), 600, 10)
   wait(3s)

@@ -165,7 +165,7 @@ test "a dive ends as the plain model does" (seed: u16, sizes: [PuffSize; 5]) {
   compare(wreck, puffs)
 }
 
-test "so does one that's aimed anywhere, even out of the sea" (seed: u16) {
+test "a dive that's aimed anywhere, even out of the sea, ends as the plain model does" (seed: u16) {
   var rng = random.new(seed), puffs = List<Puff>()
   wreck = wrecks[rng.below(wrecks.size)]
   for _ in 0..5 {
@@ -176,7 +176,7 @@ test "so does one that's aimed anywhere, even out of the sea" (seed: u16) {
 }
 
 // Random dives seldom win.
-test "so does each solution" {
+test "each solution ends as the plain model does" {
   index = each(0..wrecks.size)
   for solution in [quick_solutions[index], thrifty_solutions[index]] {
     compare(wrecks[index], solution.map(((x, y, size)) => puff_at(x, y, size)))

@@ -73,14 +73,14 @@ test "a bubble is never inside rock or outside the sea" (
 }
 
 // Generated aims lean toward the corners, and seldom tip a shell or fill a pocket.
-test "nor is one in a solution" {
+test "no bubble of a solution is ever inside rock or outside the sea" {
   index = each(0..wrecks.size)
   for solution in [quick_solutions[index], thrifty_solutions[index]] {
     watch_bubbles(wrecks[index], solution.map(((x, y, size)) => puff_at(x, y, size)))
   }
 }
 
-test "nor is one from five big puffs under the reef" (seed: u16) {
+test "no bubble of five big puffs under the reef is inside rock or outside the sea" (seed: u16) {
   var rng = random.new(seed), puffs = List<Puff>()
   wreck = wrecks[rng.below(wrecks.size)]
   for _ in 0..5 {
