@@ -5,7 +5,7 @@
 // 2. thumbs.stet stops nothing. It makes the click that a browser leaves out while another finger
 //    is on the sea, and that click goes on like any other.
 // 3. The control asks this file about the event, which stops a double click or a held key however
-//    slow it is. Undo, Start over and the size ask nothing, since they're meant to be repeated.
+//    slow it is. Undo and Start over skip this, since their repeats do no harm.
 // 4. Time stops what the event doesn't give away, such as a double tap in a browser that doesn't
 //    count taps, or a click and then Space. For a puff that's `Dive.heeds_press`, which is a rule
 //    of the dive, and for a hint it's `shortest_thought`.
